@@ -1,0 +1,104 @@
+// What one child believes, and every way in which that can change.
+import ./skills { Flaw, Skill }
+
+pub const mastery = 100
+
+// A sound method gets no firmer than this while one of its foundations is missing.
+const unfounded_limit = 50
+
+pub type Firmness = Int where 0 <= it <= mastery
+pub type Method = unknown | sound | flawed(Flaw)
+
+// A wrong method can be held as firmly as a right one.
+pub data Belief { method: Method = :unknown, firmness: Firmness = 0 }
+
+fn Belief.is_mastery(self) -> Bool { @method == :sound and @firmness == mastery }
+
+pub type Mind { beliefs: [Belief; 10] }
+  // A child can't master a skill without its foundations.
+  claim every skill: Skill, foundation: Skill {
+    if @has_mastered(skill) and skill.foundations.has(foundation) { @has_mastered(foundation) }
+  }
+
+pub fn Mind.new() -> Mind { Mind { beliefs: [Belief {}; 10] } }
+
+pub fn Mind.belief(self, skill: Skill) -> Belief { @beliefs[Int(skill)] }
+
+pub fn Mind.has_mastered(self, skill: Skill) -> Bool { @belief(skill).is_mastery() }
+
+pub fn Mind.is_ready_for(self, skill: Skill) -> Bool {
+  skill.foundations.all(foundation => @has_mastered(foundation))
+}
+
+pub fn Mind.holds(self, flaw: Flaw) -> Bool { @belief(flaw.skill).method == :flawed(flaw) }
+
+pub fn Mind.flaws(self) -> List<Flaw> { Flaw.all.filter(flaw => @holds(flaw)) }
+
+// Every change to a mind goes through here. Mastery is for good, and needs its foundations.
+fn Mind.believe(edit self, skill: Skill, method: Method, firmness: Size) {
+  if @has_mastered(skill) { return }
+  limit = if method == :sound and not @is_ready_for(skill) { unfounded_limit } else { mastery }
+  @beliefs[Int(skill)] = Belief { method, firmness: min(firmness, limit) }
+}
+
+// Somebody shows the child their own way. A different way that the child already has must be worn
+// down first, and nobody can make a child surer than they are themselves.
+fn Mind.watch(edit self, skill: Skill, shown: Belief, effort: Firmness) {
+  own = @belief(skill)
+  if own.method == shown.method {
+    @believe(skill, own.method, max(own.firmness, min(own.firmness + effort, shown.firmness)))
+  } else if own.firmness > effort {
+    @believe(skill, own.method, own.firmness - effort)
+  } else {
+    @believe(skill, shown.method, min(effort - own.firmness, shown.firmness))
+  }
+}
+
+pub fn Mind.learn_from_teacher(edit self, skill: Skill, effort: Firmness) {
+  @watch(skill, Belief { method: :sound, firmness: mastery }, effort)
+}
+
+// Whatever is new in `after` is something that the tutor believes.
+pub spec fn is_passed_on(before: Mind, after: Mind, tutor: Mind) -> Bool {
+  (every flaw: Flaw {
+    if after.holds(flaw) { before.holds(flaw) or tutor.holds(flaw) }
+  })
+    and every skill: Skill {
+      (after.belief(skill).method == before.belief(skill).method
+          or after.belief(skill).method == tutor.belief(skill).method)
+        and if after.has_mastered(skill) { before.has_mastered(skill) or tutor.has_mastered(skill) }
+    }
+}
+
+pub fn Mind.learn_from_tutor(edit self, tutor: Mind, skill: Skill, effort: Firmness) {
+  claim is_passed_on(old self, self, tutor)
+
+  // A beginner does take up the tutor's way, right or wrong.
+  claim if (old self).belief(skill) == Belief {} {
+    @belief(skill).method == tutor.belief(skill).method
+  }
+
+  shown = tutor.belief(skill)
+  if shown.method != :unknown { @watch(skill, shown, effort) }
+}
+
+// Practice drives in whichever method the child has.
+pub fn Mind.practice(edit self, skill: Skill, effort: Firmness) {
+  own = @belief(skill)
+  if own.method != :unknown { @believe(skill, own.method, own.firmness + effort) }
+}
+
+// The child makes up a rule, unless they have a wrong one already or have mastered the right one.
+pub fn Mind.misunderstand(edit self, flaw: Flaw) {
+  own = @belief(flaw.skill)
+  if own.method is not :flawed(_) { @believe(flaw.skill, :flawed(flaw), own.firmness) }
+}
+
+// Naming a child's very mistake cures it at once, and half of the practice carries over.
+pub fn Mind.correct(edit self, flaw: Flaw, effort: Firmness) {
+  claim not @holds(flaw)
+
+  if @holds(flaw) {
+    @believe(flaw.skill, :sound, @belief(flaw.skill).firmness / 2 + effort)
+  }
+}

@@ -1,0 +1,57 @@
+import ./minds { master_of, ready_for, sure_of }
+
+test "no amount of work makes up for a missing foundation" {
+  var child = master_of(:add)
+  for _ in 0..10 {
+    child.learn_from_teacher(:carry, 100)
+    child.learn_from_tutor(master_of(:carry), :carry, 100)
+    child.practice(:carry, 100)
+  }
+
+  expect child.belief(:carry) == Belief { method: :sound, firmness: 50 }
+
+  child.learn_from_teacher(:place, 100)
+  child.practice(:carry, 50)
+  expect child.has_mastered(:carry)
+}
+
+test "a beginner catches a tutor's mistake, and a master doesn't" {
+  flaw = each(Flaw.all)
+  var beginner = ready_for(flaw.skill), master = master_of(flaw.skill)
+  beginner.learn_from_tutor(sure_of(flaw), flaw.skill, 20)
+  master.learn_from_tutor(sure_of(flaw), flaw.skill, 100)
+  expect beginner.flaws() == [flaw]
+  expect master == master_of(flaw.skill)
+}
+
+test "a pupil gets no further than the tutor" {
+  var tutor = Mind(), child = Mind()
+  tutor.learn_from_teacher(:count, 60)
+  child.learn_from_tutor(tutor, :count, 100)
+  expect child == tutor
+
+  child.learn_from_tutor(Mind(), :count, 100)
+  expect child == tutor
+}
+
+test "lessons wear a mistake down slowly" {
+  var child = sure_of(:free_ten)
+  for _ in 0..3 { child.learn_from_teacher(:borrow, 30) }
+  expect child.holds(:free_ten)
+  child.learn_from_teacher(:borrow, 30)
+  expect child.belief(:borrow) == Belief { method: :sound, firmness: 20 }
+}
+
+test "only the right diagnosis cures a mistake at once" {
+  var child = sure_of(:free_ten)
+  child.correct(:upside_down, 30)
+  expect child == sure_of(:free_ten)
+  child.correct(:free_ten, 30)
+  expect child.belief(:borrow) == Belief { method: :sound, firmness: 80 }
+}
+
+test "practice teaches nothing to a child who has no method" {
+  var child = Mind()
+  child.practice(:count, 100)
+  expect child == Mind()
+}
