@@ -1,0 +1,212 @@
+// Arithmetic as a child does it, step by step. Each flaw bends one step, so a flaw in an early
+// skill also shows in the later work that uses that step. Nothing here is left to chance.
+import ./problems { Answer, Factor, Fraction, Problem, ThreeFigures, TwoFigures }
+import ./skills { Flaw }
+
+// What a child chalks on the way to an answer.
+pub type Jottings =
+  | nothing
+  | counted(List<Int>)
+  | carried(Int)
+  | borrowed(tens: Int, ones: Int)
+  | divided(List<Int>)  // the number that was divided at each figure
+  | renamed(Fraction, Fraction)
+
+pub data Working { jottings: Jottings = :nothing, answer: Answer }
+
+// The numbers that a child says aloud, and the one where they stop.
+data Chant { said: List<Int> = [], reached: Int }
+
+fn Chant.say(edit self, number: Int) {
+  @said.push(number)
+  @reached = number
+}
+
+fn Chant.working(self) -> Working {
+  Working { jottings: :counted(@said), answer: :whole(@reached) }
+}
+
+fn number_after(number: Int, flaws: [Flaw]) -> Int {
+  next = number + 1
+  if flaws.has(:circling) and next >= 20 and next % 10 == 0 { return next - 10 }
+  if flaws.has(:twins) and next % 11 == 0 { return next + 1 }
+  next
+}
+
+fn count_on(start: Int, steps: Size, flaws: [Flaw]) -> Chant {
+  claim if flaws.is_empty() { result.reached == start + steps }
+
+  var chant = Chant { reached: start }
+  for _ in 0..steps { chant.say(number_after(chant.reached, flaws)) }
+  chant
+}
+
+fn add(start: Int, steps: Size, flaws: [Flaw]) -> Chant {
+  claim if flaws.is_empty() { result.reached == start + steps }
+
+  var chant = Chant { reached: start }
+  for step in 0..steps {
+    if step == 0 and flaws.has(:first_finger) {
+      chant.say(start)
+    } else if chant.reached == 10 and flaws.has(:ten_fingers) {
+      chant.say(1)
+    } else {
+      chant.say(number_after(chant.reached, flaws))
+    }
+  }
+
+  chant
+}
+
+fn subtract(start: Int, steps: Size, flaws: [Flaw]) -> Chant {
+  claim if flaws.is_empty() { result.reached == start - steps }
+
+  var chant = Chant { reached: start }
+  for step in 0..steps {
+    if step == 0 and flaws.has(:standstill) {
+      chant.say(start)
+    } else if chant.reached == 11 and flaws.has(:skip_ten) {
+      chant.say(9)
+    } else {
+      chant.say(chant.reached - 1)
+    }
+  }
+
+  chant
+}
+
+fn times(steps: Size, size: Factor, flaws: [Flaw]) -> Chant {
+  claim if flaws.is_empty() { result.reached == steps * size }
+
+  var chant = Chant { reached: 0 }
+  for step in 0..steps {
+    invariant if flaws.is_empty() { chant.reached == step * size }
+
+    if step == 0 and flaws.has(:from_zero) {
+      chant.say(0)
+    } else if step >= 5 and flaws.has(:tail_off) {
+      chant.say(chant.reached + 1)
+    } else {
+      chant.say(chant.reached + size)
+    }
+  }
+
+  chant
+}
+
+// The number that's read when one is written beside the other: 7 and 15 make 715.
+fn side_by_side(left: Int, right: Int) -> Int {
+  require 0 <= right <= 99
+
+  if right < 10 { left * 10 + right } else { left * 100 + right }
+}
+
+fn write_in_figures(number: ThreeFigures, flaws: [Flaw]) -> Int {
+  hundreds = number / 100
+  spoken = number % 100
+  rest = if flaws.has(:teen_flip) and 13 <= spoken <= 19 { spoken % 10 * 10 + 1 } else { spoken }
+  if flaws.has(:as_heard) and rest > 0 { return side_by_side(hundreds * 100, rest) }
+  if flaws.has(:no_zero) { return side_by_side(hundreds, rest) }
+  hundreds * 100 + rest
+}
+
+// Splits the total of the ones column into what's carried and what's written under the line.
+fn regroup(total: Int, flaws: [Flaw]) -> (Int, Int) {
+  if total < 10 or flaws.has(:crowding) { return (0, total) }
+  if flaws.has(:lost_carry) { return (0, total % 10) }
+  if flaws.has(:wrong_carry) { return (total % 10, total / 10) }
+  (total / 10, total % 10)
+}
+
+fn with_carry(carry: Int, tens: Int, ones: Int) -> Working {
+  Working {
+    jottings: if carry == 0 { :nothing } else { :carried(carry) },
+    answer: :whole(side_by_side(tens, ones)),
+  }
+}
+
+fn add_columns(a: TwoFigures, b: TwoFigures, flaws: [Flaw]) -> Working {
+  (carry, ones) = regroup(add(a % 10, b % 10, flaws).reached, flaws)
+  with_carry(carry, add(a / 10 + carry, b / 10, flaws).reached, ones)
+}
+
+fn subtract_columns(a: TwoFigures, b: TwoFigures, flaws: [Flaw]) -> Working {
+  (top, bottom) = (a % 10, b % 10)
+  var tens = a / 10, jottings = Jottings.nothing
+  ones = if top >= bottom {
+    subtract(top, bottom, flaws).reached
+  } else if flaws.has(:upside_down) {
+    subtract(bottom, top, flaws).reached
+  } else if flaws.has(:gives_up) {
+    0
+  } else {
+    if not flaws.has(:free_ten) { tens -= 1 }
+    jottings = :borrowed(tens, top + 10)
+    subtract(top + 10, bottom, flaws).reached
+  }
+
+  Working { jottings, answer: :whole(side_by_side(subtract(tens, b / 10, flaws).reached, ones)) }
+}
+
+fn multiply(a: TwoFigures, b: Factor, flaws: [Flaw]) -> Working {
+  (carry, ones) = regroup(times(a % 10, b, flaws).reached, flaws)
+  tens = if flaws.has(:early_carry) {
+    times(a / 10 + carry, b, flaws).reached
+  } else if flaws.has(:ones_only) {
+    a / 10 + carry
+  } else {
+    times(a / 10, b, flaws).reached + carry
+  }
+
+  with_carry(carry, tens, ones)
+}
+
+fn divide(number: ThreeFigures, divisor: Factor, flaws: [Flaw]) -> Working {
+  var parts = List<Int>(), quotient = 0, left_over = 0
+  for figure in [number / 100, number / 10 % 10, number % 10] {
+    part = left_over * 10 + figure
+    parts.push(part)
+    if part >= divisor or not flaws.has(:closed_gap) { quotient = quotient * 10 + part / divisor }
+    left_over = if flaws.has(:no_leftovers) { 0 } else { part % divisor }
+  }
+
+  Working { jottings: :divided(parts), answer: :whole(quotient) }
+}
+
+fn add_fractions(a: Fraction, b: Fraction, flaws: [Flaw]) -> Working {
+  if flaws.has(:straight_across) {
+    return Working {
+      answer: :fraction(Fraction { top: a.top + b.top, bottom: a.bottom + b.bottom }),
+    }
+  }
+
+  bottom = a.bottom * b.bottom
+  (left, right) = if flaws.has(:same_tops) {
+    (a.top, b.top)
+  } else {
+    (a.top * b.bottom, b.top * a.bottom)
+  }
+
+  Working {
+    jottings: :renamed(Fraction { top: left, bottom }, Fraction { top: right, bottom }),
+    answer: :fraction(Fraction { top: left + right, bottom }),
+  }
+}
+
+pub fn work(problem: Problem, flaws: [Flaw]) -> Working {
+  // Without a misunderstanding, there's no wrong answer.
+  claim if flaws.is_empty() { result.answer == problem.true_answer() }
+
+  match problem {
+    :count_on(start, steps) => count_on(start, steps, flaws).working()
+    :add(a, b) => add(a, b, flaws).working()
+    :subtract(a, b) => subtract(a, b, flaws).working()
+    :write_in_figures(number) => Working { answer: :whole(write_in_figures(number, flaws)) }
+    :add_columns(a, b) => add_columns(a, b, flaws)
+    :subtract_columns(a, b) => subtract_columns(a, b, flaws)
+    :times(steps, size) => times(steps, size, flaws).working()
+    :multiply(a, b) => multiply(a, b, flaws)
+    :divide(a, b) => divide(a, b, flaws)
+    :add_fractions(a, b) => add_fractions(a, b, flaws)
+  }
+}

@@ -1,0 +1,78 @@
+import random
+import ./problems { draw }
+import ./skills { Skill }
+
+fn over(top: Int, bottom: Int) -> Fraction { Fraction { top, bottom } }
+
+// Worked by hand, from each flaw's description.
+table by_hand(flaw: Flaw) -> (Problem, Answer) {
+  :circling        => (:count_on(37, 4), :whole(31))
+  :twins           => (:count_on(19, 4), :whole(24))
+  :first_finger    => (:add(8, 5), :whole(12))
+  :ten_fingers     => (:add(8, 5), :whole(3))
+  :standstill      => (:subtract(9, 3), :whole(7))
+  :skip_ten        => (:subtract(13, 5), :whole(7))
+  :as_heard        => (:write_in_figures(342), :whole(30042))
+  :no_zero         => (:write_in_figures(305), :whole(35))
+  :teen_flip       => (:write_in_figures(314), :whole(341))
+  :lost_carry      => (:add_columns(47, 38), :whole(75))
+  :crowding        => (:add_columns(47, 38), :whole(715))
+  :wrong_carry     => (:add_columns(47, 38), :whole(121))
+  :upside_down     => (:subtract_columns(52, 38), :whole(26))
+  :free_ten        => (:subtract_columns(52, 38), :whole(24))
+  :gives_up        => (:subtract_columns(52, 38), :whole(20))
+  :from_zero       => (:times(7, 6), :whole(36))
+  :tail_off        => (:times(7, 6), :whole(32))
+  :early_carry     => (:multiply(47, 3), :whole(181))
+  :ones_only       => (:multiply(47, 3), :whole(61))
+  :no_leftovers    => (:divide(572, 4), :whole(110))
+  :closed_gap      => (:divide(416, 4), :whole(14))
+  :straight_across => (:add_fractions(over(1, 2), over(1, 3)), :fraction(over(2, 5)))
+  :same_tops       => (:add_fractions(over(1, 2), over(1, 3)), :fraction(over(2, 6)))
+}
+
+test "each flaw gives its own telltale answer" {
+  flaw = each(Flaw.all)
+  (problem, answer) = by_hand(flaw)
+  expect work(problem, [flaw]).answer == answer
+}
+
+test "a flaw stays hidden where the problem doesn't touch it" {
+  expect work(:subtract_columns(58, 32), [:upside_down]).answer == :whole(26)
+  expect work(:add_columns(41, 38), [:wrong_carry]).answer == :whole(79)
+  expect work(:write_in_figures(342), [:no_zero]).answer == :whole(342)
+  expect work(:times(5, 7), [:tail_off]).answer == :whole(35)
+  expect work(:divide(572, 4), [:closed_gap]).answer == :whole(143)
+}
+
+test "a flaw in a foundation shows in later work, and flaws combine" {
+  expect work(:add(8, 5), [:twins]).jottings == :counted([9, 10, 12, 13, 14])
+  expect work(:add_columns(47, 38), [:first_finger]).answer == :whole(74)
+  expect work(:multiply(47, 3), [:lost_carry]).answer == :whole(121)
+  expect work(:multiply(47, 3), [:crowding, :tail_off]).answer == :whole(1217)
+}
+
+fn leads_to(early: Skill, skill: Skill) -> Bool {
+  early == skill or skill.foundations.any(foundation => leads_to(early, foundation))
+}
+
+test "a flaw spoils only its own skill and those built on it" {
+  var rng = random.new(2)
+  for skill in Skill.all {
+    unrelated = Flaw.all.filter(flaw => not leads_to(flaw.skill, skill))
+    for _ in 0..500 {
+      problem = draw(skill, edit rng)
+      expect work(problem, unrelated).answer == problem.true_answer()
+    }
+  }
+}
+
+test "any mix of flaws gives a number that a child could write" {
+  var rng = random.new(3)
+  for skill in Skill.all {
+    for _ in 0..3000 {
+      flaws = rng.sample(Flaw.all, 6)
+      if work(draw(skill, edit rng), flaws).answer is :whole(number) { expect number >= 0 }
+    }
+  }
+}
