@@ -21,6 +21,21 @@ pub type Problem =
   | divide(ThreeFigures, Factor)
   | add_fractions(Fraction, Fraction)
 
+pub fn Problem.skill(self) -> Skill {
+  match self {
+    :count_on(_, _) => :count
+    :add(_, _) => :add
+    :subtract(_, _) => :subtract
+    :write_in_figures(_) => :place
+    :add_columns(_, _) => :carry
+    :subtract_columns(_, _) => :borrow
+    :times(_, _) => :times
+    :multiply(_, _) => :multiply
+    :divide(_, _) => :divide
+    :add_fractions(_, _) => :fractions
+  }
+}
+
 pub type Answer = whole(Int) | fraction(Fraction)
 
 // The teacher's key. It shares nothing with the children's ways of working.
@@ -92,7 +107,9 @@ test "a drawn problem needs its skill, and comes out exactly" {
   skill = each(Skill.all)
   var rng = random.new(1)
   for _ in 0..2000 {
-    expect match draw(skill, edit rng) {
+    problem = draw(skill, edit rng)
+    expect problem.skill() == skill
+    expect match problem {
       :count_on(start, steps) => skill == :count and start % 10 + steps >= 10
       :add(_, _) => skill == :add
       :subtract(a, b) => skill == :subtract and a > b

@@ -1,0 +1,28 @@
+// One child's attempt at one problem. Only `attempt` can write on a slate.
+import ./mind { Mind }
+import ./problems { Problem }
+import ./skills { Flaw }
+import ./working { Working, work }
+
+// A child who has no method copies the problem, and leaves it at that.
+pub type Slate { pub readonly problem: Problem, pub readonly working: Working? }
+
+pub fn Slate.is_wrong(self) -> Bool {
+  @working is some(written) and written.answer != @problem.true_answer()
+}
+
+pub fn attempt(child: Mind, problem: Problem) -> Slate {
+  claim result.problem == problem
+  claim (result.working is none) == (child.belief(problem.skill()).method == :unknown)
+
+  // What's written is this child's own flaws, applied to the problem that's shown.
+  claim if result.working is some(written) { written == work(problem, child.flaws()) }
+
+  // Nobody is marked wrong who has misunderstood nothing.
+  claim if result.is_wrong() {
+    any flaw: Flaw { child.holds(flaw) }
+  }
+
+  if child.belief(problem.skill()).method == :unknown { return Slate { problem, working: none } }
+  Slate { problem, working: work(problem, child.flaws()) }
+}
