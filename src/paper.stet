@@ -1,0 +1,67 @@
+// A short paper on one skill, as set in a quiz or the examination, and how it's marked.
+import random { Rng }
+import ./mind { Firmness, Mind }
+import ./problems { Problem, draw }
+import ./skills { Flaw, Skill }
+import ./slate { Slate, attempt }
+import ./working { work }
+
+const problems_per_paper = 3
+
+pub table Mark | symbol: Str | meaning: Str {
+  not_begun    | "-"         | "not begun"
+  mistaken     | "X"         | "makes mistakes"
+  shaky        | "~"         | "shaky"
+  nearly       | "+"         | "nearly there"
+  mastered     | "#"         | "mastered"
+}
+
+pub type Paper { pub readonly skill: Skill, problems: List<Problem> }
+
+// The slates are those that the child reached in the time.
+pub data Script { slates: List<Slate>, mark: Mark }
+
+fn draw_telling(flaw: Flaw, taken: [Problem], edit rng: Rng) -> Problem {
+  loop {
+    problem = draw(flaw.skill, edit rng)
+    if taken.has(problem) { continue }
+    if work(problem, [flaw]).answer != problem.true_answer() { return problem }
+  }
+}
+
+// Unlike an exercise, a paper has a problem to bring out each flaw of its skill.
+pub fn Paper.new(skill: Skill, edit rng: Rng) -> Paper {
+  var problems = List<Problem>()
+  for flaw in skill.flaws() { problems.push(draw_telling(flaw, problems, edit rng)) }
+  while problems.size < problems_per_paper { problems.push_unique(draw(skill, edit rng)) }
+  rng.shuffle(edit problems)
+  Paper { skill, problems }
+}
+
+table problems_reached(firmness: Firmness) -> Size {
+  0..=59  => 1
+  60..=99 => 2
+  else    => problems_per_paper
+}
+
+pub fn Paper.sit(self, child: Mind) -> Script {
+  claim if result.mark == :mastered { child.has_mastered(@skill) }
+
+  belief = child.belief(@skill)
+  slates =
+    @problems.first_items(problems_reached(belief.firmness)).map(problem => attempt(child, problem))
+  mark: Mark = if belief.method == :unknown {
+    :not_begun
+  } else if slates.any(slate => slate.is_wrong()) {
+    :mistaken
+  } else if child.has_mastered(@skill) {
+    // Three right answers wouldn't show this, since two flaws can cancel each other out.
+    :mastered
+  } else if slates.size > 1 {
+    :nearly
+  } else {
+    :shaky
+  }
+
+  Script { slates, mark }
+}
