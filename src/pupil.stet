@@ -1,0 +1,136 @@
+// How a child fares in a lesson, with a tutor or alone. The game's luck and pace are all here.
+import random { Rng }
+import ./mind { Firmness, Mind, is_passed_on, mastery }
+import ./roster { Child }
+import ./skills { Flaw, Skill }
+
+// An effort is the firmness that an average child gains in one sitting.
+table lesson_effort(class_size: Int) -> Firmness {
+  1..=2 => 50
+  3..=4 => 40
+  else  => 32
+}
+
+table tutoring_effort(class_size: Int) -> Firmness {
+  1..=2 => 30
+  3..=4 => 22
+  5..=6 => 14
+  else  => 7
+}
+
+const effort_alone = 6
+const effort_of_explaining = 10
+
+// A method that's less firm than this can drift when nobody is watching.
+const settled = 50
+
+pub type Origin = brought | muddled | invented | caught(Child)
+pub data Mistake { flaw: Flaw, origin: Origin }
+
+// What the teacher can read in a child's face.
+pub type Reaction = nods | follows | bored | lost | objects
+
+// A percentage of the average child's pace.
+type Quickness = Int where 80 <= it <= 120
+
+pub type Pupil {
+  pub readonly mind: Mind,
+  pub readonly mistakes: List<Mistake> = [],  // every one picked up, cured or not, oldest first
+  quickness: Quickness,
+}
+
+fn any_flaw(skill: Skill, edit rng: Rng) -> Flaw {
+  rng.choice(skill.flaws()) else panic("every skill has flaws")
+}
+
+// The last teacher got through about a skill a year, and the latest ones didn't always take.
+pub fn Pupil.new(child: Child, edit rng: Rng) -> Pupil {
+  var pupil = Pupil { mind: Mind(), quickness: rng.between(80, 120) }
+  taught = Skill.all[..child.age - 6]
+  if rng.chance(0.6) and rng.choice(taught.last_items(3)) is some(skill) {
+    pupil.go_wrong(any_flaw(skill, edit rng), :brought)
+    pupil.mind.practice(skill, mastery)
+  }
+
+  for skill in taught {
+    if pupil.mind.belief(skill).method == :unknown { pupil.mind.learn_from_teacher(skill, mastery) }
+  }
+
+  if rng.chance(0.5) {
+    pupil.mind.learn_from_teacher(Skill.all[taught.size], rng.between(10, 50))
+  }
+
+  pupil
+}
+
+fn Pupil.paced(self, effort: Firmness) -> Int { effort * @quickness / 100 }
+
+fn Pupil.note_new_flaws(edit self, before: Mind, origin: Origin) {
+  for flaw in @mind.flaws() {
+    if not before.holds(flaw) { @mistakes.push(Mistake { flaw, origin }) }
+  }
+}
+
+fn Pupil.go_wrong(edit self, flaw: Flaw, origin: Origin) {
+  before = @mind
+  @mind.misunderstand(flaw)
+  @note_new_flaws(before, origin)
+}
+
+fn Pupil.reaction(self, skill: Skill) -> Reaction {
+  if @mind.has_mastered(skill) { return :bored }
+  if not @mind.is_ready_for(skill) { return :lost }
+  if @mind.belief(skill).method is :flawed(_) { :objects } else { :follows }
+}
+
+// A child who lacks the foundations takes in half as much, and often fills the gap with a guess.
+pub fn Pupil.attend_lesson(edit self, skill: Skill, class_size: Int, edit rng: Rng) -> Reaction {
+  reaction = @reaction(skill)
+  is_new = @mind.belief(skill).method == :unknown
+  effort = @paced(lesson_effort(class_size))
+  @mind.learn_from_teacher(skill, if reaction == :lost { effort / 2 } else { effort })
+
+  risk = if reaction == :lost { 0.4 } else if is_new { 0.1 } else { 0.0 }
+  if rng.chance(risk) { @go_wrong(any_flaw(skill, edit rng), :muddled) }
+  reaction
+}
+
+// Returns whether the diagnosis was right.
+pub fn Pupil.hear_correction(edit self, flaw: Flaw, class_size: Int) -> Bool {
+  was_held = @mind.holds(flaw)
+  @mind.correct(flaw, lesson_effort(class_size))
+  was_held
+}
+
+pub fn Pupil.work_with_tutor(
+  edit self,
+  tutor: Child,
+  beliefs: Mind,
+  skill: Skill,
+  class_size: Int,
+) {
+  claim is_passed_on(old @mind, @mind, beliefs)
+
+  before = @mind
+  @mind.learn_from_tutor(beliefs, skill, @paced(tutoring_effort(class_size)))
+  @note_new_flaws(before, :caught(tutor))
+}
+
+// Explaining a method makes a tutor surer of it, right or wrong.
+pub fn Pupil.explain(edit self, skill: Skill) {
+  @mind.practice(skill, @paced(effort_of_explaining))
+}
+
+pub fn Pupil.work_alone(edit self, skill: Skill, edit rng: Rng) {
+  belief = @mind.belief(skill)
+  risk = if belief.method == :unknown or not @mind.is_ready_for(skill) {
+    0.15
+  } else if belief.firmness < settled {
+    0.05
+  } else {
+    0.0
+  }
+
+  if rng.chance(risk) { @go_wrong(any_flaw(skill, edit rng), :invented) }
+  @mind.practice(skill, @paced(effort_alone))
+}

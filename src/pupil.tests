@@ -1,0 +1,47 @@
+import ./minds { master_of, ready_for, sure_of }
+
+fn average(beliefs: Mind) -> Pupil { Pupil { mind: beliefs, quickness: 100 } }
+
+test "a face shows how a lesson is going" {
+  expect average(Mind()).reaction(:carry) == :lost
+  expect average(ready_for(:carry)).reaction(:carry) == :follows
+  expect average(sure_of(:crowding)).reaction(:carry) == :objects
+  expect average(master_of(:carry)).reaction(:carry) == :bored
+}
+
+test "a smaller class learns more" {
+  var rng = random.new(1), few = average(Mind()), many = average(Mind())
+  _ = few.attend_lesson(:count, 2, edit rng)
+  _ = many.attend_lesson(:count, 6, edit rng)
+  expect few.mind.belief(:count).firmness > many.mind.belief(:count).firmness
+}
+
+// How many of a thousand such children come out of one lesson with a misunderstanding.
+fn muddled_by_a_lesson(beliefs: Mind) -> Int {
+  var rng = random.new(1), total = 0
+  for _ in 0..1000 {
+    var pupil = average(beliefs)
+    _ = pupil.attend_lesson(:carry, 4, edit rng)
+    total += pupil.mistakes.count(mistake => mistake.origin == :muddled)
+  }
+
+  total
+}
+
+test "a gap in the foundations breeds misunderstandings" {
+  expect muddled_by_a_lesson(Mind()) > 3 * muddled_by_a_lesson(ready_for(:carry))
+  expect muddled_by_a_lesson(master_of(:carry)) == 0
+}
+
+test "a caught mistake is traced to its tutor, once" {
+  var pupil = average(ready_for(:borrow))
+  for _ in 0..3 { pupil.work_with_tutor(:otto, sure_of(:gives_up), :borrow, 3) }
+  expect pupil.mistakes == [Mistake { flaw: :gives_up, origin: :caught(:otto) }]
+}
+
+test "nobody arrives up to standard, and what they bring is on record" (seed: u32, child: Child) {
+  var rng = random.new(seed)
+  pupil = Pupil(child, edit rng)
+  expect Skill.all.count(skill => pupil.mind.has_mastered(skill)) < child.standard()
+  expect pupil.mistakes.map(mistake => mistake.flaw) == pupil.mind.flaws()
+}
