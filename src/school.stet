@@ -1,0 +1,98 @@
+// The whole state of a year. Mornings are the teacher's three hours, and afternoons are seat work.
+// The children's minds are private to this module, so nothing that's printed can peek at them.
+import random { Rng }
+import ./almanac { Almanac, Day }
+import ./paper { Paper, Script }
+import ./pupil { Pupil, Reaction }
+import ./register { Record }
+import ./roster { Child }
+import ./skills { Flaw, Skill }
+
+pub const hours_per_day = 3
+pub const bench_seats = 6
+
+type Hours = Int where 0 <= it <= hours_per_day
+
+pub type Refusal = no_hours_left | nobody_here | bench_is_full(called: Int)
+
+pub type School {
+  pub readonly day: Day = 1,
+  pub readonly hours_left: Hours = hours_per_day,
+  pub readonly almanac: Almanac,
+  pupils: List<Pupil>,
+  register: List<Record>,
+  rng: Rng,
+} where pupils.size == 15 and register.size == 15
+  // An absent pupil learns nothing that day, whatever goes on in the school.
+  claim every method {
+    every child: Child {
+      if (old self).is_away(child) { @pupil(child) == (old self).pupil(child) }
+    }
+  }
+
+pub fn School.new(seed: Int) -> School {
+  var rng = random.new(seed)
+  almanac = Almanac(edit rng)
+  pupils = Child.all.map(child => Pupil(child, edit rng))
+  School { almanac, pupils, register: List.filled(Child.all.size, Record()), rng }
+}
+
+fn School.pupil(self, child: Child) -> read Pupil { @pupils[Int(child)] }
+
+pub fn School.record(self, child: Child) -> Record { @register[Int(child)] }
+
+pub fn School.is_away(self, child: Child) -> Bool { @almanac.is_away(child, @day) }
+
+pub fn School.present(self) -> List<Child> { Child.all.filter(child => not @is_away(child)) }
+
+// Spends an hour, and returns those who come to the bench for it, each once.
+fn School.call_up(edit self, called: [Child]) -> List<Child> {
+  bench = @present().filter(child => called.has(child))
+  if @hours_left == 0 { fail Refusal.no_hours_left }
+  if bench.is_empty() { fail Refusal.nobody_here }
+  if bench.size > bench_seats { fail Refusal.bench_is_full(bench.size) }
+  @hours_left -= 1
+  bench
+}
+
+pub fn School.teach(edit self, called: [Child], skill: Skill) -> List<(Child, Reaction)> {
+  claim if fails { identical(self, old self) } else { @hours_left == old @hours_left - 1 }
+
+  bench = @call_up(called)
+  var reactions = List<(Child, Reaction)>()
+  for child in bench {
+    reaction = @pupils[Int(child)].attend_lesson(skill, bench.size, edit @rng)
+    reactions.push((child, if child.is_quiet { :nods } else { reaction }))
+  }
+
+  reactions
+}
+
+// Returns, for each child who came, whether this was their mistake.
+pub fn School.correct(edit self, called: [Child], flaw: Flaw) -> List<(Child, Bool)> {
+  claim if fails { identical(self, old self) } else { @hours_left == old @hours_left - 1 }
+
+  bench = @call_up(called)
+  var outcomes = List<(Child, Bool)>()
+  for child in bench {
+    outcomes.push((child, @pupils[Int(child)].hear_correction(flaw, bench.size)))
+  }
+
+  outcomes
+}
+
+pub fn School.quiz(edit self, called: [Child], skill: Skill) -> List<(Child, Script)> {
+  claim if fails { identical(self, old self) } else { @hours_left == old @hours_left - 1 }
+  claim @pupils == old @pupils
+
+  bench = @call_up(called)
+  paper = Paper(skill, edit @rng)
+  var scripts = List<(Child, Script)>()
+  for child in bench {
+    script = paper.sit(@pupil(child).mind)
+    @register[Int(child)].enter(skill, script.mark)
+    scripts.push((child, script))
+  }
+
+  scripts
+}
