@@ -1,12 +1,16 @@
 // The whole state of a year. Mornings are the teacher's three hours, and afternoons are seat work.
 // The children's minds are private to this module, so nothing that's printed can peek at them.
 import random { Rng }
-import ./almanac { Almanac, Day }
+import ./almanac { Almanac, Day, last_day }
+import ./mind { is_passed_on }
 import ./paper { Paper, Script }
+import ./problems { draw }
 import ./pupil { Pupil, Reaction }
 import ./register { Record }
 import ./roster { Child }
+import ./seating { Seating }
 import ./skills { Flaw, Skill }
+import ./slate { Slate, attempt }
 
 pub const hours_per_day = 3
 pub const bench_seats = 6
@@ -19,6 +23,8 @@ pub type School {
   pub readonly day: Day = 1,
   pub readonly hours_left: Hours = hours_per_day,
   pub readonly almanac: Almanac,
+  pub readonly is_over: Bool = false,
+  slates: Map<Child, Slate> = Map(),  // the last sum that each child did at their table
   pupils: List<Pupil>,
   register: List<Record>,
   rng: Rng,
@@ -95,4 +101,56 @@ pub fn School.quiz(edit self, called: [Child], skill: Skill) -> List<(Child, Scr
   }
 
   scripts
+}
+
+pub fn School.slate(self, child: Child) -> Slate? { @slates.get(child) }
+
+// The child as this afternoon will leave them.
+fn School.after_seat_work(self, child: Child, seating: Seating, edit rng: Rng) -> Pupil {
+  claim if @is_away(child) { result == @pupil(child) }
+  claim if seating.activity(child, @present()) is :tutored(_, tutor) {
+    is_passed_on(@pupil(child).mind, result.mind, @pupil(tutor).mind)
+  }
+
+  var pupil = copy @pupil(child)
+  match seating.activity(child, @present()) {
+    :away => {}
+    :alone(skill) => pupil.work_alone(skill, edit rng)
+    :tutoring(skill) => pupil.explain(skill)
+    :tutored(skill, tutor) => {
+      class_size = seating.pupils_of(tutor, @present()).size
+      pupil.work_with_tutor(tutor, @pupil(tutor).mind, skill, class_size)
+    }
+  }
+
+  pupil
+}
+
+// Runs the afternoon, and sends everyone home. Hours that weren't used are lost.
+pub fn School.end_day(edit self, seating: Seating) {
+  require not @is_over
+
+  // Tutors pass on only what they themselves believe.
+  claim every child: Child {
+    if seating.activity(child, (old self).present()) is :tutored(_, tutor) {
+      is_passed_on((old self).pupil(child).mind, @pupil(child).mind, (old self).pupil(tutor).mind)
+    }
+  }
+
+  noon = copy self
+  for child in Child.all {
+    @pupils[Int(child)] = noon.after_seat_work(child, seating, edit @rng)
+    if seating.activity(child, @present()) is :alone(skill) | :tutored(skill, _) {
+      problem = draw(skill, edit @rng)
+      @slates[child] = attempt(@pupil(child).mind, problem)
+    }
+  }
+
+  if @day == last_day {
+    @is_over = true
+    @hours_left = 0
+  } else {
+    @day += 1
+    @hours_left = hours_per_day
+  }
 }

@@ -1,3 +1,6 @@
+import ./seating { Group }
+import ./working { work }
+
 test "there are three hours in a day" {
   var school = School(1)
   _ = school.teach([:ada], :count)
@@ -33,4 +36,71 @@ test "a quiz goes in the register" {
   expect school.record(:otto).mark(:count) is none
   _ = school.quiz([:otto], :count)
   expect school.record(:otto).mark(:count) == :mastered
+}
+
+test "a tutor's mistake turns up on the pupils' slates" {
+  var school = School(1), seating = Seating()
+  school.pupils[Int(Child.otto)] = arriving_with(:upside_down)
+  seating.set_exercise(:wrens, :borrow)
+  seating.appoint(:wrens, :otto)
+  school.end_day(seating)
+  for child in seating.members(:wrens) {
+    slate = school.slate(child) else panic("everyone was there")
+    expect slate.working == work(slate.problem, [:upside_down])
+  }
+}
+
+fn arriving_with(flaw: Flaw) -> Pupil {
+  var rng = random.new(1)
+  loop {
+    pupil = Pupil(:otto, edit rng)
+    if pupil.mind.holds(flaw) { return pupil }
+  }
+}
+
+test "the year is twenty days, and hours can't be saved up" {
+  var school = School(1)
+  for day in 1..=20 {
+    expect school.day == day and school.hours_left == 3 and not school.is_over
+    school.end_day(Seating())
+  }
+
+  expect school.is_over
+  expect school.teach([:ada], :count) fails :no_hours_left
+}
+
+fn pick<T: Copy>(items: [T], edit rng: Rng) -> T { items[rng.below(items.size)] }
+
+fn School.expect_own_work(self, child: Child, slate: Slate) {
+  expect slate == attempt(@pupil(child).mind, slate.problem)
+  if @pupil(child).mind.has_mastered(slate.problem.skill()) { expect not slate.is_wrong() }
+}
+
+fn School.spend_day_at_random(edit self, edit seating: Seating, edit rng: Rng) {
+  seating.seat(pick(Child.all, edit rng), pick(Group.all, edit rng))
+  seating.set_exercise(pick(Group.all, edit rng), pick(Skill.all, edit rng))
+  seating.appoint(pick(Group.all, edit rng), pick(Child.all, edit rng))
+  _ = @teach(rng.sample(@present(), 5), pick(Skill.all, edit rng))
+  _ = @correct(rng.sample(@present(), 5), pick(Flaw.all, edit rng))
+  for (child, script) in @quiz(rng.sample(@present(), 5), pick(Skill.all, edit rng)) {
+    for slate in script.slates { @expect_own_work(child, slate) }
+  }
+
+  workers =
+    Child.all.filter(child => seating.activity(child, @present()) is :alone(_) | :tutored(_, _))
+  @end_day(seating)
+  for child in workers {
+    @expect_own_work(child, @slate(child) else panic("they did a sum"))
+  }
+}
+
+test "through a haphazard year, slates and the register tell the truth" (seed: u32) {
+  var school = School(seed), seating = Seating(), rng = random.stream(seed, 1)
+  while not school.is_over {
+    school.spend_day_at_random(edit seating, edit rng)
+    for child in Child.all {
+      credited = Skill.all.filter(skill => school.record(child).mark(skill) == :mastered)
+      expect credited.all(skill => school.pupil(child).mind.has_mastered(skill))
+    }
+  }
 }
