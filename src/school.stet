@@ -1,8 +1,9 @@
 // The whole state of a year. Mornings are the teacher's three hours, and afternoons are seat work.
-// The children's minds are private to this module, so nothing that's printed can peek at them.
+// The children's minds are private to this module, so no report can peek at them before spring.
 import random { Rng }
 import ./almanac { Almanac, Day, last_day }
-import ./mind { is_passed_on }
+import ./exam { Outcome, examine }
+import ./mind { Mind, is_passed_on }
 import ./paper { Paper, Script }
 import ./problems { draw }
 import ./pupil { Pupil, Reaction }
@@ -26,6 +27,7 @@ pub type School {
   pub readonly is_over: Bool = false,
   slates: Map<Child, Slate> = Map(),  // the last sum that each child did at their table
   pupils: List<Pupil>,
+  autumn_minds: List<Mind>,
   register: List<Record>,
   rng: Rng,
 } where pupils.size == 15 and register.size == 15
@@ -40,7 +42,8 @@ pub fn School.new(seed: Int) -> School {
   var rng = random.new(seed)
   almanac = Almanac(edit rng)
   pupils = Child.all.map(child => Pupil(child, edit rng))
-  School { almanac, pupils, register: List.filled(Child.all.size, Record()), rng }
+  autumn_minds = pupils.map(pupil => copy pupil.mind)
+  School { almanac, pupils, autumn_minds, register: List.filled(Child.all.size, Record()), rng }
 }
 
 fn School.pupil(self, child: Child) -> read Pupil { @pupils[Int(child)] }
@@ -153,4 +156,12 @@ pub fn School.end_day(edit self, seating: Seating) {
     @day += 1
     @hours_left = hours_per_day
   }
+}
+
+pub fn School.examination(self) -> List<Outcome> {
+  require @is_over
+
+  var rng = copy @rng
+  papers = Skill.all.map(skill => Paper(skill, edit rng))
+  Child.all.map(child => examine(child, @autumn_minds[Int(child)], @pupil(child), papers))
 }

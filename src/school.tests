@@ -94,13 +94,20 @@ fn School.spend_day_at_random(edit self, edit seating: Seating, edit rng: Rng) {
   }
 }
 
-test "through a haphazard year, slates and the register tell the truth" (seed: u32) {
+test "through a haphazard year, slates, register and examination tell the truth" (seed: u32) {
   var school = School(seed), seating = Seating(), rng = random.stream(seed, 1)
   while not school.is_over {
     school.spend_day_at_random(edit seating, edit rng)
     for child in Child.all {
       credited = Skill.all.filter(skill => school.record(child).mark(skill) == :mastered)
       expect credited.all(skill => school.pupil(child).mind.has_mastered(skill))
+    }
+  }
+
+  for outcome in school.examination() {
+    for skill in Skill.all {
+      is_passed = outcome.marks[Int(skill)] == :mastered
+      expect is_passed == school.pupil(outcome.child).mind.has_mastered(skill)
     }
   }
 }

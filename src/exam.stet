@@ -1,0 +1,33 @@
+// The spring examination: every child sits a paper in every skill.
+import ./mind { Mind }
+import ./paper { Mark, Paper }
+import ./pupil { Mistake, Pupil }
+import ./roster { Child }
+import ./skills { Flaw, Skill }
+
+pub data Outcome {
+  child: Child,
+  marks: List<Mark>,  // one for each paper
+  mastered_in_autumn: Int,
+  mistakes: List<Mistake>,  // all of the year's
+  flaws_left: List<Flaw>,
+}
+
+pub fn examine(child: Child, autumn: Mind, spring: Pupil, papers: [Paper]) -> Outcome {
+  claim result.marks.size == papers.size
+  claim every at, paper in papers {
+    if result.marks[at] == :mastered { spring.mind.has_mastered(paper.skill) }
+  }
+
+  Outcome {
+    child,
+    marks: papers.map(paper => paper.sit(spring.mind).mark),
+    mastered_in_autumn: Skill.all.count(skill => autumn.has_mastered(skill)),
+    mistakes: spring.mistakes,
+    flaws_left: spring.mind.flaws(),
+  }
+}
+
+pub fn Outcome.passes(self) -> Int { @marks.count(mark => mark == :mastered) }
+
+pub fn Outcome.meets_standard(self) -> Bool { @passes() >= @child.standard() }
