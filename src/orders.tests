@@ -1,0 +1,37 @@
+fn typed(line: Str) -> Order? { parse(line, Seating()) }
+
+fn complaint(line: Str) -> Text {
+  _ = typed(line) catch misread { return misread.message }
+  panic("the line was understood")
+}
+
+test "orders in full" {
+  expect typed("teach wrens count") == :teach([:ada, :ben, :cora, :davy], :count)
+  expect typed("correct otto upside-down") == :correct([:otto], :upside_down)
+  expect typed("group terns ivy kit") == :group(:terns, [:ivy, :kit])
+  expect typed("set terns borrow") == :set(:terns, :borrow)
+  expect typed("tutor wrens nell") == :tutor(:wrens, :nell)
+  expect typed("tutor wrens none") == :tutor(:wrens, none)
+  expect typed("slates") == :slates(Child.all)
+  expect typed(" , ") is none
+}
+
+test "short words, capitals, commas and repeats" {
+  expect typed("QUIZ o,Ada, p  bor") == :quiz([:ada, :milo, :nell, :otto], :borrow)
+  expect typed("n") == :next
+}
+
+test "every name can be typed" {
+  for flaw in Flaw.all { expect read_flaw(flaw.word()) == flaw }
+  for skill in Skill.all { expect read_skill(skill.name) == skill }
+  for verb in Verb.all { expect read_verb(verb.name) == verb }
+  for child in Child.all { expect read_who([child.name[..1]], Seating()) == [child] }
+}
+
+test "a line that isn't understood says why" {
+  expect complaint("q") == "'q' could be quiz or quit."
+  expect complaint("cane otto") == "There's no order called 'cane'. Try 'help'."
+  expect complaint("teach zed add") == "There's no child or group called 'zed'. Try 'room'."
+  expect complaint("teach ada latin") == "There's no skill called 'latin'. Try 'book'."
+  expect complaint("teach ada") == "Write it like this: teach WHO SKILL"
+}
