@@ -1,0 +1,133 @@
+// What the teacher can look at without spending any time.
+import ./chalk { draw_slates }
+import ./orders { Verb }
+import ./paper { Mark }
+import ./prose { aligned, listed, names, paragraph }
+import ./roster { Child }
+import ./school { School, bench_seats }
+import ./seating { Group, Seating }
+import ./skills { Skill }
+import ./slate { Slate }
+
+pub fn help() -> List<Text> {
+  var lines = List<Text>()
+  for at, row in aligned(Verb.all.map(verb => [verb.usage(), verb.purpose])) {
+    match Verb.all[at] {
+      :teach => lines.push("These take an hour, with up to {bench_seats} children on the bench:")
+      :group => lines.push("These are free, and stand for every afternoon until you change them:")
+      :room => lines.push("Looking is free too:")
+      :next => lines.push("When you're done:")
+      else => {}
+    }
+
+    lines.push(row)
+  }
+
+  lines + [
+    "WHO is any mix of children and groups, as in 'teach wrens elsie add'.",
+    "Words can be cut short, and a name needs only its initial: 'te w e add'.",
+  ]
+}
+
+pub fn describe_group(group: Group, school: School, seating: Seating) -> List<Text> {
+  members = seating.members(group)
+  tutor = seating.tutor(group)
+  leader = if tutor is some(child) { "tutored by {child.first_name}" } else { "no tutor" }
+  heading = "{group.title}: {seating.exercise(group).name}, {leader}"
+  if members.is_empty() { return ["{heading} (an empty table)"] }
+
+  seats = members.map(
+    child => "{child.first_name} {child.age}{if school.is_away(child) { " (away)" } else { "" }}"
+  )
+  var lines = [heading] + paragraph(seats.join(", "), "  ")
+  if tutor is some(elder) {
+    unheeding = members.filter(child => child != elder and not seating.heeds(child, elder))
+    if not unheeding.is_empty() {
+      lines += paragraph(
+        "{names(unheeding)} won't heed {elder.first_name}. A pupil must be younger, and not a tutor.",
+        "  ",
+      )
+    }
+  }
+
+  lines
+}
+
+pub fn room(school: School, seating: Seating) -> List<Text> {
+  Group.all.flat_map(group => describe_group(group, school, seating))
+}
+
+pub fn slates(children: [Child], school: School) -> List<Text> {
+  var written = List<(Text, Slate)>()
+  for child in children {
+    if school.slate(child) is some(slate) {
+      written.push(("{child.first_name}: {slate.problem.skill().name}", slate))
+    }
+  }
+
+  if written.is_empty() { ["There's nothing on those slates yet."] } else { draw_slates(written) }
+}
+
+// The heading and rows of a chart with a column for each skill.
+pub fn chart_heading() -> Text {
+  " ".repeat(9) + Skill.all.map(skill => " {skill.name[..3]}").join("")
+}
+
+pub fn chart_row(child: Child, symbols: [Str]) -> Text {
+  child.first_name.pad_end(6)
+    + "{child.age} ".pad_start(3)
+    + symbols.map(symbol => "  {symbol} ").join("")
+}
+
+pub fn chart_key() -> Text {
+  Mark.all.map(mark => "{mark.symbol} {mark.meaning}").join("  ")
+}
+
+pub fn register(school: School, seating: Seating) -> List<Text> {
+  rows = Child.all.map(child => {
+    symbols = Skill.all.map(skill => school.record(child).mark(skill)?.symbol else ".")
+    chart_row(child, symbols)
+      + "{child.standard()}".pad_start(7)
+      + "  {seating.group_of(child).title}"
+  })
+
+  ["{chart_heading()}  needs  group"] + rows + [
+    chart_key(),
+    "Each mark is from the child's last quiz, and a dot means there hasn't been one.",
+  ]
+}
+
+fn foundations(skill: Skill) -> Text {
+  if skill.foundations.is_empty() { return "nothing" }
+  listed(skill.foundations.map(foundation => "{foundation.name}"))
+}
+
+pub fn contents() -> List<Text> {
+  ["The last teacher's notebook lists ten skills:"]
+    + aligned(Skill.all.map(skill => [skill.name, skill.title, "rests on {foundations(skill)}"]))
+    + ["Each has a page of the mistakes she met. Try 'book borrow'."]
+}
+
+pub fn page(skill: Skill) -> List<Text> {
+  var lines = ["On {skill.title}, which rests on {foundations(skill)}:"]
+    + aligned(skill.flaws().map(flaw => [flaw.word(), flaw.habit]))
+  if not skill.foundations.is_empty() {
+    lines.push("In the margin: \"If none of these fits the slate, look underneath.\"")
+  }
+
+  lines
+}
+
+pub fn almanac(school: School) -> List<Text> {
+  school.almanac.absences.flat_map(absence => {
+    season = absence.season
+    days = if season.first == season.last {
+      "Day {season.first}"
+    } else {
+      "Days {season.first} to {season.last}"
+    }
+
+    farms = listed(absence.farms.map(farm => "{farm.surname}'s"))
+    ["{days}: {season.title}, at {farms}"] + paragraph(names(absence.children()), "  ")
+  })
+}

@@ -1,0 +1,26 @@
+// Small helpers for English and for layout.
+import unicode
+import unicode/wrapping
+import ./roster { Child }
+
+const page_width = 78
+
+pub fn listed(items: [Text]) -> Text {
+  if items.size <= 1 { return items.join("") }
+  "{items[..items.size - 1].join(", ")} and {items[items.size - 1]}"
+}
+
+pub fn names(children: [Child]) -> Text { listed(children.map(child => "{child.first_name}")) }
+
+pub fn paragraph(text: Str, indent: Str = "") -> List<Text> {
+  rows = wrapping.at_spaces(text, F64(page_width - indent.size), word => F64(word.char_count()))
+  rows.map(row => indent + row)
+}
+
+pub fn aligned(rows: [List<Text>]) -> List<Text> {
+  formatted = unicode.format_table(rows, [])
+  formatted.lines().map(line => "  {line}")
+}
+
+expect names([:ada]) == "Ada"
+expect names([:ada, :ben, :cora]) == "Ada, Ben and Cora"
