@@ -1,0 +1,124 @@
+// Turns each line that the player types into the lines to print.
+import ./almanac { last_day }
+import ./desk
+import ./orders { Misread, Order, parse }
+import ./prose { names, paragraph }
+import ./roster { Child }
+import ./scenes
+import ./school { Refusal, School, bench_seats }
+import ./seating { Group, Seating }
+
+pub type Game { seed: Int, school: School, seating: Seating = Seating(), has_quit: Bool = false }
+
+pub fn Game.new(seed: Int) -> Game { Game { seed, school: School(seed) } }
+
+pub fn Game.is_over(self) -> Bool { @has_quit or @school.is_over }
+
+const welcome = """
+  You are the new teacher: fifteen children, one pair of hands, and {last_day} school
+  days until the inspector examines them in arithmetic.
+
+  Each morning you have three hours to teach, quiz or correct a few of them.
+  Each afternoon the groups do the exercises you've set. That's slow work alone,
+  and much quicker with an older child for a tutor. But a tutor hands on what
+  they believe, right or wrong, and you don't yet know what anyone believes.
+
+  Try 'quiz plovers subtract', 'teach wrens count' or 'tutor robins nell', and
+  'next' to end the day. 'book' lists the skills, and 'help' all of the orders.
+  """
+
+pub fn Game.opening(self) -> List<Text> {
+  var lines: List<Text> = ["THE ONE ROOM SCHOOL (seed {@seed})", ""]
+  for line in welcome.lines() { lines.push(line) }
+  lines + [""] + desk.room(@school, @seating) + [""] + scenes.morning(@school)
+}
+
+pub fn Game.prompt(self) -> Text {
+  if @school.hours_left == 0 {
+    return "[Day {@school.day}: no hours left. Arrange the afternoon, then 'next'.]"
+  }
+
+  "[Day {@school.day}: {@school.hours_left.with_noun("hour")} left]"
+}
+
+fn explain(refusal: Refusal) -> Text {
+  match refusal {
+    :no_hours_left => "The morning is gone. That will have to wait for another day."
+    :nobody_here => "There's nobody here to call up. Try 'room'."
+    :bench_is_full(called) => "The bench seats {bench_seats}, and you've called {called}."
+  }
+}
+
+fn Game.missing(self, called: [Child]) -> List<Text> {
+  away = called.filter(child => @school.is_away(child))
+  if away.is_empty() { [] } else { paragraph("{names(away)} missed it, being away.", "  ") }
+}
+
+fn Game.describe(self, group: Group) -> List<Text> { desk.describe_group(group, @school, @seating) }
+
+fn Game.appoint(edit self, group: Group, tutor: Child) -> List<Text> {
+  former = @seating.tutored_by(tutor)
+  @seating.appoint(group, tutor)
+  var lines = @describe(group)
+  if former is some(left) and left != group {
+    lines.push("That leaves the {left.title} with no tutor.")
+  }
+
+  if @school.is_away(tutor) {
+    lines.push("{tutor.first_name} is away, so today they'll work alone.")
+  }
+
+  lines
+}
+
+fn Game.end_day(edit self) -> List<Text> {
+  present = @school.present()
+  @school.end_day(@seating)
+  evening = scenes.afternoon(@school, @seating, present)
+  if @school.is_over { evening } else { evening + [""] + scenes.morning(@school) }
+}
+
+fn Game.obey(edit self, order: Order) -> List<Text> {
+  // An order that's refused costs nothing.
+  claim if fails { identical(self, old self) }
+
+  match order {
+    :teach(called, skill) => scenes.lesson(skill, @school.teach(called, skill)) + @missing(called)
+    :quiz(called, skill) => scenes.quiz(skill, @school.quiz(called, skill)) + @missing(called)
+    :correct(called, flaw) =>
+      scenes.correction(flaw, @school.correct(called, flaw)) + @missing(called)
+    :group(group, children) => {
+      for child in children { @seating.seat(child, group) }
+      @describe(group)
+    }
+    :set(group, skill) => {
+      @seating.set_exercise(group, skill)
+      @describe(group)
+    }
+    :tutor(group, some(tutor)) => @appoint(group, tutor)
+    :tutor(group, none) => {
+      @seating.dismiss_tutor(group)
+      @describe(group)
+    }
+    :room => desk.room(@school, @seating)
+    :slates(children) => desk.slates(children, @school)
+    :register => desk.register(@school, @seating)
+    :book(some(skill)) => desk.page(skill)
+    :book(none) => desk.contents()
+    :almanac => desk.almanac(@school)
+    :help => desk.help()
+    :next => @end_day()
+    :quit => {
+      @has_quit = true
+      ["You bank the stove, and lock the door behind you."]
+    }
+  }
+}
+
+pub fn Game.respond(edit self, line: Str) -> List<Text> {
+  require not @is_over()
+
+  typed = parse(line, @seating) catch Misread(misread) { return [misread.message] }
+  order = typed else return []
+  @obey(order) catch refusal { [explain(refusal)] }
+}

@@ -1,0 +1,45 @@
+fn Game.hear(edit self, line: Str) -> Text { @respond(line).join("\n") }
+
+test "refusals say why, and cost nothing" {
+  var game = Game(1)
+  expect game.hear("teach wrens robins add") == "The bench seats 6, and you've called 8."
+  expect game.hear("quiz terns add") == "There's nobody here to call up. Try 'room'."
+  expect game.prompt() == "[Day 1: 3 hours left]"
+  for _ in 0..3 { _ = game.hear("teach ada count") }
+  expect game.hear("teach ada count").starts_with("The morning is gone.")
+}
+
+test "looking around doesn't change the year" {
+  var curious = Game(1), brisk = Game(1)
+  while not brisk.is_over() {
+    for line in ["room", "slates", "register", "book", "book add", "almanac", "help", "", "eh"] {
+      _ = curious.hear(line)
+    }
+
+    expect curious.hear("next") == brisk.hear("next")
+  }
+}
+
+test "the afternoon follows the standing orders" {
+  var game = Game(1)
+  for line in ["group terns ada", "set terns count", "tutor wrens otto"] { _ = game.hear(line) }
+  expect game.hear("tutor terns otto")
+    == "Terns: count, tutored by Otto\n  Ada 6\nThat leaves the Wrens with no tutor."
+  expect game.hear("next").contains("Terns, at counting with Otto:\n  Ada ")
+  _ = game.hear("tutor terns none")
+  expect game.hear("next").contains("Terns, at counting alone:\n  Ada ")
+}
+
+test "an absent child is named in the lesson, and shows no slate" {
+  var game = Game(1)
+  _ = game.hear("next")
+  absent = Child.all.filter(child => game.school.is_away(child))[0].first_name
+  expect game.hear("teach ada {absent} add").ends_with("{absent} missed it, being away.")
+  expect not game.hear("next").contains("\n  {absent} ")
+}
+
+test "any line at all gets an answer, unless it's blank" (verb: orders.Verb?, words: List<Text>) {
+  var game = Game(1)
+  line = "{verb?.name else ""} {words.join(" ")}"
+  expect game.respond(line).is_empty() == line.replace(",", "").is_blank()
+}
