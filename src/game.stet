@@ -7,6 +7,7 @@ import ./roster { Child }
 import ./scenes
 import ./school { Refusal, School, bench_seats }
 import ./seating { Group, Seating }
+import ./spring
 
 pub type Game { seed: Int, school: School, seating: Seating = Seating(), has_quit: Bool = false }
 
@@ -75,7 +76,8 @@ fn Game.end_day(edit self) -> List<Text> {
   present = @school.present()
   @school.end_day(@seating)
   evening = scenes.afternoon(@school, @seating, present)
-  if @school.is_over { evening } else { evening + [""] + scenes.morning(@school) }
+  if @school.is_over { return evening + spring.report(@school.examination()) }
+  evening + [""] + scenes.morning(@school)
 }
 
 fn Game.obey(edit self, order: Order) -> List<Text> {

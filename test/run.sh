@@ -9,6 +9,7 @@ done > orders
 
 "$PROGRAM" --seed 7 < orders > first
 grep -q 'Day 20 of 20' first
+grep -q '^Up to standard: [0-9]* of 15' first
 
 # The seed decides the year.
 "$PROGRAM" --seed 7 < orders > again
