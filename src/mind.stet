@@ -42,15 +42,17 @@ fn Mind.believe(edit self, skill: Skill, method: Method, firmness: Size) {
 }
 
 // Somebody shows the child their own way. A different way that the child already has must be worn
-// down first, and nobody can make a child surer than they are themselves.
+// down first, and a wrong way, being the easier one, is quick to catch and slow to shift. Nobody
+// can make a child surer than they are themselves.
 fn Mind.watch(edit self, skill: Skill, shown: Belief, effort: Firmness) {
   own = @belief(skill)
+  wear = if own.method is :flawed(_) { effort / 3 } else { effort * 2 }
   if own.method == shown.method {
     @believe(skill, own.method, max(own.firmness, min(own.firmness + effort, shown.firmness)))
-  } else if own.firmness > effort {
-    @believe(skill, own.method, own.firmness - effort)
+  } else if own.firmness > wear {
+    @believe(skill, own.method, own.firmness - wear)
   } else {
-    @believe(skill, shown.method, min(effort - own.firmness, shown.firmness))
+    @believe(skill, shown.method, min(effort, shown.firmness))
   }
 }
 

@@ -24,6 +24,15 @@ test "a beginner catches a tutor's mistake, and a master doesn't" {
   expect master == master_of(flaw.skill)
 }
 
+test "a mistaken tutor soon undoes a half-learned method" {
+  var child = ready_for(:borrow)
+  child.learn_from_teacher(:borrow, 60)
+  child.learn_from_tutor(sure_of(:free_ten), :borrow, 20)
+  expect child.belief(:borrow) == Belief { method: :sound, firmness: 20 }
+  child.learn_from_tutor(sure_of(:free_ten), :borrow, 20)
+  expect child.holds(:free_ten)
+}
+
 test "a pupil gets no further than the tutor" {
   var tutor = Mind(), child = Mind()
   tutor.learn_from_teacher(:count, 60)
@@ -36,10 +45,10 @@ test "a pupil gets no further than the tutor" {
 
 test "lessons wear a mistake down slowly" {
   var child = sure_of(:free_ten)
-  for _ in 0..3 { child.learn_from_teacher(:borrow, 30) }
+  for _ in 0..9 { child.learn_from_teacher(:borrow, 30) }
   expect child.holds(:free_ten)
   child.learn_from_teacher(:borrow, 30)
-  expect child.belief(:borrow) == Belief { method: :sound, firmness: 20 }
+  expect child.belief(:borrow) == Belief { method: :sound, firmness: 30 }
 }
 
 test "only the right diagnosis cures a mistake at once" {

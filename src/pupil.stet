@@ -12,9 +12,9 @@ table lesson_effort(class_size: Int) -> Firmness {
 }
 
 table tutoring_effort(class_size: Int) -> Firmness {
-  1..=2 => 30
-  3..=4 => 22
-  5..=6 => 14
+  1..=2 => 34
+  3..=4 => 26
+  5..=6 => 17
   else  => 7
 }
 
