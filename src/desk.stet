@@ -102,10 +102,19 @@ fn foundations(skill: Skill) -> Text {
   listed(skill.foundations.map(foundation => "{foundation.name}"))
 }
 
+const advice: List<Text> = [
+  "  A child who stays shaky, whatever you do, is missing something underneath.",
+  "  Practice only drives a mistake in. Find it on the slate and correct it.",
+  "  Children who doodle are sure of themselves. That isn't the same as right.",
+  "  A tutor can take them only as far as the tutor has got. Quiz first.",
+  "  Five of them would nod at you if you taught in Greek.",
+]
+
 pub fn contents() -> List<Text> {
   ["The last teacher's notebook lists ten skills:"]
     + aligned(Skill.all.map(skill => [skill.name, skill.title, "rests on {foundations(skill)}"]))
-    + ["Each has a page of the mistakes she met. Try 'book borrow'."]
+    + ["Each has a page of the mistakes she met: try 'book borrow'. On the flyleaf:"]
+    + advice
 }
 
 pub fn page(skill: Skill) -> List<Text> {

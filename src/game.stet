@@ -17,7 +17,8 @@ pub fn Game.is_over(self) -> Bool { @has_quit or @school.is_over }
 
 const welcome = """
   You are the new teacher: fifteen children, one pair of hands, and {last_day} school
-  days until the inspector examines them in arithmetic.
+  days until the inspector examines them in arithmetic. He expects three skills
+  of a six-year-old, and one more for each year after that.
 
   Each morning you have three hours to teach, quiz or correct a few of them.
   Each afternoon the groups do the exercises you've set. That's slow work alone,

@@ -30,6 +30,25 @@ test "the afternoon follows the standing orders" {
   expect game.hear("next").contains("Terns, at counting alone:\n  Ada ")
 }
 
+test "a child who is too old for the tutor is seen to work alone" {
+  var game = Game(1)
+  _ = game.hear("tutor robins greta")
+  expect game.hear("next").contains("\n  Hugh worked alone.\n")
+}
+
+test "the morning names just those who are away" (seed: u32) {
+  var game = Game(seed)
+  while not game.is_over() {
+    news = scenes.morning(game.school).join(" ")
+    notices = news.split('.').filter(sentence => sentence.contains("Away for"))
+    for child in Child.all {
+      expect notices.any(notice => notice.contains(child.first_name)) == game.school.is_away(child)
+    }
+
+    _ = game.hear("next")
+  }
+}
+
 test "an absent child is named in the lesson, and shows no slate" {
   var game = Game(1)
   _ = game.hear("next")

@@ -106,6 +106,15 @@ pub fn quiz(skill: Skill, scripts: [(Child, Script)]) -> List<Text> {
   lines
 }
 
+const doodles: List<Text> = [
+  "a horse", "a boat", "a fat pig", "the stove", "a train", "a fox", "you",
+]
+
+fn doodle(child: Child, school: School) -> Text {
+  if not school.doodlers.has(child) { return "" }
+  "  (drew {doodles[(3 * Int(child) + school.day) % doodles.size]})"
+}
+
 fn last_sum(child: Child, school: School) -> Text {
   slate = school.slate(child) else panic("a child who worked has a slate")
   note = if slate.working is none {
@@ -116,7 +125,7 @@ fn last_sum(child: Child, school: School) -> Text {
     ""
   }
 
-  "  {child.first_name.pad_end(6)} {in_one_line(slate)}{note}"
+  "  {child.first_name.pad_end(6)} {in_one_line(slate)}{note}{doodle(child, school)}"
 }
 
 // `present` is who was there on the day that the school has just ended.
@@ -135,6 +144,8 @@ pub fn afternoon(school: School, seating: Seating, present: [Child]) -> List<Tex
 
     lines.push("{group.title}, at {seating.exercise(group).title} {company}:")
     for child in workers { lines.push(last_sum(child, school)) }
+    loners = workers.filter(child => seating.activity(child, present) is :alone(_))
+    if 0 < loners.size < workers.size { lines += paragraph("{names(loners)} worked alone.", "  ") }
   }
 
   lines

@@ -3,7 +3,7 @@
 import random { Rng }
 import ./almanac { Almanac, Day, last_day }
 import ./exam { Outcome, examine }
-import ./mind { Mind, is_passed_on }
+import ./mind { Mind, is_passed_on, mastery }
 import ./paper { Paper, Script }
 import ./problems { draw }
 import ./pupil { Pupil, Reaction }
@@ -25,7 +25,8 @@ pub type School {
   pub readonly hours_left: Hours = hours_per_day,
   pub readonly almanac: Almanac,
   pub readonly is_over: Bool = false,
-  slates: Map<Child, Slate> = Map(),  // the last sum that each child did at their table
+  pub readonly doodlers: List<Child> = [],  // who had time to spare on the last afternoon
+  slates: Map<Child, Slate> = Map(),        // the last sum that each child did at their table
   pupils: List<Pupil>,
   autumn_minds: List<Mind>,
   register: List<Record>,
@@ -108,6 +109,11 @@ pub fn School.quiz(edit self, called: [Child], skill: Skill) -> List<(Child, Scr
 
 pub fn School.slate(self, child: Child) -> Slate? { @slates.get(child) }
 
+// A child who is sure of a method finishes early, whether or not it's the right one.
+fn School.would_doodle(self, child: Child, skill: Skill) -> Bool {
+  not child.is_quiet and @pupil(child).mind.belief(skill).firmness == mastery
+}
+
 // The child as this afternoon will leave them.
 fn School.after_seat_work(self, child: Child, seating: Seating, edit rng: Rng) -> Pupil {
   claim if @is_away(child) { result == @pupil(child) }
@@ -141,11 +147,13 @@ pub fn School.end_day(edit self, seating: Seating) {
   }
 
   noon = copy self
+  @doodlers.clear()
   for child in Child.all {
     @pupils[Int(child)] = noon.after_seat_work(child, seating, edit @rng)
     if seating.activity(child, @present()) is :alone(skill) | :tutored(skill, _) {
       problem = draw(skill, edit @rng)
       @slates[child] = attempt(@pupil(child).mind, problem)
+      if noon.would_doodle(child, skill) { @doodlers.push(child) }
     }
   }
 

@@ -58,6 +58,16 @@ fn arriving_with(flaw: Flaw) -> Pupil {
   }
 }
 
+test "a child who is sure doodles, right or wrong, unless they're quiet" {
+  var school = School(1), seating = Seating()
+  for child in [Child.nell, Child.otto] { school.pupils[Int(child)] = arriving_with(:free_ten) }
+  skill = each(Skill.count, Skill.borrow, Skill.fractions)
+  seating.set_exercise(:plovers, skill)
+  school.end_day(seating)
+  expect school.doodlers.has(:nell) == (skill != :fractions)
+  expect not school.doodlers.has(:otto)
+}
+
 test "the year is twenty days, and hours can't be saved up" {
   var school = School(1)
   for day in 1..=20 {
