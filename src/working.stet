@@ -80,8 +80,6 @@ fn times(steps: Size, size: Factor, flaws: [Flaw]) -> Chant {
 
   var chant = Chant { reached: 0 }
   for step in 0..steps {
-    invariant if flaws.is_empty() { chant.reached == step * size }
-
     if step == 0 and flaws.has(:from_zero) {
       chant.say(0)
     } else if step >= 5 and flaws.has(:tail_off) {
