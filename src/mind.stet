@@ -19,6 +19,14 @@ pub type Mind { beliefs: [Belief; 10] }
   claim every skill: Skill, foundation: Skill {
     if @has_mastered(skill) and skill.foundations.has(foundation) { @has_mastered(foundation) }
   }
+  // A mastered skill is never lost.
+  claim every method { keeps_mastery(old self, self) }
+
+pub spec fn keeps_mastery(before: Mind, after: Mind) -> Bool {
+  every skill: Skill {
+    if before.has_mastered(skill) { after.has_mastered(skill) }
+  }
+}
 
 pub fn Mind.new() -> Mind { Mind { beliefs: [Belief {}; 10] } }
 

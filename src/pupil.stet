@@ -1,6 +1,6 @@
 // How a child fares in a lesson, with a tutor or alone. The game's luck and pace are all here.
 import random { Rng }
-import ./mind { Firmness, Mind, is_passed_on, mastery }
+import ./mind { Firmness, Mind, is_passed_on, keeps_mastery, mastery }
 import ./roster { Child }
 import ./skills { Flaw, Skill }
 
@@ -38,6 +38,7 @@ pub type Pupil {
   pub readonly mistakes: List<Mistake> = [],  // every one picked up, cured or not, oldest first
   quickness: Quickness,
 }
+  claim every method { keeps_mastery(old @mind, @mind) }
 
 fn any_flaw(skill: Skill, edit rng: Rng) -> Flaw {
   rng.choice(skill.flaws()) else panic("every skill has flaws")

@@ -3,7 +3,7 @@
 import random { Rng }
 import ./almanac { Almanac, Day, last_day }
 import ./exam { Outcome, examine }
-import ./mind { Mind, is_passed_on, mastery }
+import ./mind { Mind, is_passed_on, keeps_mastery, mastery }
 import ./paper { Paper, Script }
 import ./problems { draw }
 import ./pupil { Pupil, Reaction }
@@ -36,6 +36,12 @@ pub type School {
   claim every method {
     every child: Child {
       if (old self).is_away(child) { @pupil(child) == (old self).pupil(child) }
+    }
+  }
+  // Nothing that goes on in the school costs a child a skill that they've mastered.
+  claim every method {
+    every child: Child {
+      keeps_mastery((old self).pupil(child).mind, @pupil(child).mind)
     }
   }
 
@@ -117,6 +123,7 @@ fn School.would_doodle(self, child: Child, skill: Skill) -> Bool {
 // The child as this afternoon will leave them.
 fn School.after_seat_work(self, child: Child, seating: Seating, edit rng: Rng) -> Pupil {
   claim if @is_away(child) { result == @pupil(child) }
+  claim keeps_mastery(@pupil(child).mind, result.mind)
   claim if seating.activity(child, @present()) is :tutored(_, tutor) {
     is_passed_on(@pupil(child).mind, result.mind, @pupil(tutor).mind)
   }
