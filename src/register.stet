@@ -1,4 +1,5 @@
 // What the teacher has found out by quizzes. It can be out of date, but never too hopeful.
+import ./mind { Mind }
 import ./paper { Mark }
 import ./skills { Skill }
 
@@ -9,8 +10,27 @@ pub fn Record.new() -> Record { Record { marks: [none; 10] } }
 
 pub fn Record.mark(self, skill: Skill) -> Mark? { @marks[Int(skill)] }
 
+// It credits the child with no skill that they haven't mastered.
+pub spec fn Record.is_true_of(self, child: Mind) -> Bool {
+  every skill: Skill {
+    if @mark(skill) == :mastered { child.has_mastered(skill) }
+  }
+}
+
 // Mastery of a skill vouches for everything under it.
 pub fn Record.enter(edit self, skill: Skill, mark: Mark) {
+  claim @mark(skill) == mark
+  claim every other: Skill {
+    other == skill or @mark(other) == (old self).mark(other) or @mark(other) == :mastered
+  }
+
+  // If the mark was earned, so were those that it fills in.
+  claim every child: Mind {
+    if (old self).is_true_of(child) and (mark != :mastered or child.has_mastered(skill)) {
+      @is_true_of(child)
+    }
+  }
+
   @marks[Int(skill)] = mark
   if mark == :mastered {
     for foundation in skill.foundations { @enter(foundation, :mastered) }
