@@ -14,6 +14,10 @@ pub data Belief { method: Method = :unknown, firmness: Firmness = 0 }
 
 fn Belief.is_mastery(self) -> Bool { @method == :sound and @firmness == mastery }
 
+pub spec fn Belief.is_within(self, other: Belief) -> Bool {
+  @method == other.method and @firmness <= other.firmness
+}
+
 pub type Mind { beliefs: [Belief; 10] }
   // A child can't master a skill without its foundations.
   claim every skill: Skill, foundation: Skill {
@@ -25,6 +29,12 @@ pub type Mind { beliefs: [Belief; 10] }
 pub spec fn keeps_mastery(before: Mind, after: Mind) -> Bool {
   every skill: Skill {
     if before.has_mastered(skill) { after.has_mastered(skill) }
+  }
+}
+
+pub spec fn changes_only(skill: Skill, before: Mind, after: Mind) -> Bool {
+  every other: Skill {
+    other == skill or after.belief(other) == before.belief(other)
   }
 }
 
@@ -80,13 +90,25 @@ pub spec fn is_passed_on(before: Mind, after: Mind, tutor: Mind) -> Bool {
     }
 }
 
+// The child keeps their own way and is no surer of it, or has the tutor's and is no surer of that
+// than the tutor is. No other skill changes.
+pub spec fn is_limited_by_tutor(skill: Skill, before: Mind, after: Mind, tutor: Mind) -> Bool {
+  learned = after.belief(skill)
+  changes_only(skill, before, after)
+    and (learned.is_within(before.belief(skill)) or learned.is_within(tutor.belief(skill)))
+}
+
 pub fn Mind.learn_from_tutor(edit self, tutor: Mind, skill: Skill, effort: Firmness) {
   claim is_passed_on(old self, self, tutor)
+  claim is_limited_by_tutor(skill, old self, self, tutor)
 
   // A beginner does take up the tutor's way, right or wrong.
   claim if (old self).belief(skill) == Belief {} {
     @belief(skill).method == tutor.belief(skill).method
   }
+
+  // A tutor who doesn't know the skill wastes the afternoon.
+  claim if tutor.belief(skill).method == :unknown { self == old self }
 
   shown = tutor.belief(skill)
   if shown.method != :unknown { @watch(skill, shown, effort) }

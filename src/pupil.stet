@@ -1,6 +1,6 @@
 // How a child fares in a lesson, with a tutor or alone. The game's luck and pace are all here.
 import random { Rng }
-import ./mind { Firmness, Mind, is_passed_on, keeps_mastery, mastery }
+import ./mind { Firmness, Mind, is_limited_by_tutor, is_passed_on, keeps_mastery, mastery }
 import ./roster { Child }
 import ./skills { Flaw, Skill }
 
@@ -111,6 +111,7 @@ pub fn Pupil.work_with_tutor(
   class_size: Int,
 ) {
   claim is_passed_on(old @mind, @mind, beliefs)
+  claim is_limited_by_tutor(skill, old @mind, @mind, beliefs)
 
   before = @mind
   @mind.learn_from_tutor(beliefs, skill, @paced(tutoring_effort(class_size)))

@@ -3,7 +3,7 @@
 import random { Rng }
 import ./almanac { Almanac, Day, last_day }
 import ./exam { Outcome, examine }
-import ./mind { Mind, is_passed_on, keeps_mastery, mastery }
+import ./mind { Mind, is_limited_by_tutor, is_passed_on, keeps_mastery, mastery }
 import ./paper { Paper, Script }
 import ./problems { draw }
 import ./pupil { Pupil, Reaction }
@@ -122,12 +122,18 @@ fn School.would_doodle(self, child: Child, skill: Skill) -> Bool {
   not child.is_quiet and @pupil(child).mind.belief(skill).firmness == mastery
 }
 
+// An afternoon with this tutor may leave the child as `after`.
+spec fn School.is_tutored(self, child: Child, after: Pupil, skill: Skill, tutor: Child) -> Bool {
+  is_passed_on(@pupil(child).mind, after.mind, @pupil(tutor).mind)
+    and is_limited_by_tutor(skill, @pupil(child).mind, after.mind, @pupil(tutor).mind)
+}
+
 // The child as this afternoon will leave them.
 fn School.after_seat_work(self, child: Child, seating: Seating, edit rng: Rng) -> Pupil {
   claim if @is_away(child) { result == @pupil(child) }
   claim keeps_mastery(@pupil(child).mind, result.mind)
-  claim if seating.activity(child, @present()) is :tutored(_, tutor) {
-    is_passed_on(@pupil(child).mind, result.mind, @pupil(tutor).mind)
+  claim if seating.activity(child, @present()) is :tutored(skill, tutor) {
+    @is_tutored(child, result, skill, tutor)
   }
 
   var pupil = copy @pupil(child)
@@ -148,10 +154,11 @@ fn School.after_seat_work(self, child: Child, seating: Seating, edit rng: Rng) -
 pub fn School.end_day(edit self, seating: Seating) {
   require not @is_over
 
-  // Tutors pass on only what they themselves believe.
+  // Tutors pass on only what they themselves believe, in the skill that's set, and make nobody
+  // surer of it than they are.
   claim every child: Child {
-    if seating.activity(child, (old self).present()) is :tutored(_, tutor) {
-      is_passed_on((old self).pupil(child).mind, @pupil(child).mind, (old self).pupil(tutor).mind)
+    if seating.activity(child, (old self).present()) is :tutored(skill, tutor) {
+      (old self).is_tutored(child, @pupil(child), skill, tutor)
     }
   }
 

@@ -22,6 +22,12 @@ table group_for(age: Int) -> Group {
 pub type Activity = away | alone(Skill) | tutored(Skill, tutor: Child) | tutoring(Skill)
 
 pub type Seating { groups: List<Group>, exercises: List<Skill>, tutors: List<Child?> }
+  claim @groups.size == Child.all.size
+  claim @exercises.size == Group.all.size and @tutors.size == Group.all.size
+  // A tutor has one group.
+  claim every one: Group, other: Group {
+    if @tutors[Int(one)] is not none and @tutors[Int(one)] == @tutors[Int(other)] { one == other }
+  }
 
 // As the last teacher left it: by age, and with no tutors.
 pub fn Seating.new() -> Seating {
@@ -71,6 +77,10 @@ pub fn Seating.activity(self, child: Child, present: [Child]) -> Activity {
   claim (result == :away) == not present.has(child)
   claim if result is :tutored(_, tutor) { present.has(tutor) and tutor.age > child.age }
 
+  // Children do the exercise that's set for their own table, under that table's tutor.
+  claim if result is :alone(skill) | :tutored(skill, _) { skill == @exercise(@group_of(child)) }
+  claim if result is :tutored(_, tutor) { @tutor(@group_of(child)) == tutor }
+
   if not present.has(child) { return :away }
   if @tutored_by(child) is some(charge) and not @pupils_of(child, present).is_empty() {
     return :tutoring(@exercise(charge))
@@ -82,4 +92,13 @@ pub fn Seating.activity(self, child: Child, present: [Child]) -> Activity {
   }
 
   :alone(@exercise(group))
+}
+
+// Whoever is tutored has a tutor who spends the afternoon explaining that skill, and who counts
+// them as one of the class.
+pub proof fn tutor_and_pupil_agree(seating: Seating, child: Child, present: [Child]) {
+  claim if seating.activity(child, present) is :tutored(skill, tutor) {
+    seating.pupils_of(tutor, present).has(child)
+      and seating.activity(tutor, present) == :tutoring(skill)
+  }
 }
