@@ -50,7 +50,11 @@ pub fn Mind.is_ready_for(self, skill: Skill) -> Bool {
 
 pub fn Mind.holds(self, flaw: Flaw) -> Bool { @belief(flaw.skill).method == :flawed(flaw) }
 
-pub fn Mind.flaws(self) -> List<Flaw> { Flaw.all.filter(flaw => @holds(flaw)) }
+pub fn Mind.flaws(self) -> List<Flaw> {
+  claim every flaw: Flaw { result.has(flaw) == @holds(flaw) }
+
+  Flaw.all.filter(flaw => @holds(flaw))
+}
 
 // Every change to a mind goes through here. Mastery is for good, and needs its foundations.
 fn Mind.believe(edit self, skill: Skill, method: Method, firmness: Size) {

@@ -17,11 +17,14 @@ pub table Mark | symbol: Str | meaning: Str {
 }
 
 pub type Paper { pub readonly skill: Skill, problems: List<Problem> }
+  claim every problem in @problems { problem.skill() == @skill }
 
 // The slates are those that the child reached in the time.
 pub data Script { slates: List<Slate>, mark: Mark }
 
 fn draw_telling(flaw: Flaw, taken: [Problem], edit rng: Rng) -> Problem {
+  claim result.skill() == flaw.skill
+
   loop {
     problem = draw(flaw.skill, edit rng)
     if taken.has(problem) { continue }
@@ -32,8 +35,18 @@ fn draw_telling(flaw: Flaw, taken: [Problem], edit rng: Rng) -> Problem {
 // Unlike an exercise, a paper has a problem to bring out each flaw of its skill.
 pub fn Paper.new(skill: Skill, edit rng: Rng) -> Paper {
   var problems = List<Problem>()
-  for flaw in skill.flaws() { problems.push(draw_telling(flaw, problems, edit rng)) }
-  while problems.size < problems_per_paper { problems.push_unique(draw(skill, edit rng)) }
+  for flaw in skill.flaws() {
+    invariant every problem in problems { problem.skill() == skill }
+
+    problems.push(draw_telling(flaw, problems, edit rng))
+  }
+
+  while problems.size < problems_per_paper {
+    invariant every problem in problems { problem.skill() == skill }
+
+    problems.push_unique(draw(skill, edit rng))
+  }
+
   rng.shuffle(edit problems)
   Paper { skill, problems }
 }
@@ -46,6 +59,7 @@ table problems_reached(firmness: Firmness) -> Size {
 
 pub fn Paper.sit(self, child: Mind) -> Script {
   claim if result.mark == :mastered { child.has_mastered(@skill) }
+  claim every slate in result.slates { slate.is_work_of(child, @skill) }
 
   belief = child.belief(@skill)
   slates =

@@ -67,6 +67,8 @@ fn draw_fraction(bottom: Int, edit rng: Rng) -> Fraction {
 
 // Makes up a problem that needs the skill: a sum for carrying always has a ten to carry.
 pub fn draw(skill: Skill, edit rng: Rng) -> Problem {
+  claim result.skill() == skill
+
   match skill {
     :count => :count_on(10 * rng.between(1, 6) + rng.between(6, 9), rng.between(4, 5))
     :add => :add(rng.between(4, 9), rng.between(2, 6))

@@ -9,7 +9,7 @@ import ./problems { draw }
 import ./pupil { Pupil, Reaction }
 import ./register { Record }
 import ./roster { Child }
-import ./seating { Seating }
+import ./seating { Activity, Seating }
 import ./skills { Flaw, Skill }
 import ./slate { Slate, attempt }
 
@@ -103,6 +103,13 @@ pub fn School.quiz(edit self, called: [Child], skill: Skill) -> List<(Child, Scr
   claim if fails { identical(self, old self) } else { @hours_left == old @hours_left - 1 }
   claim @pupils == old @pupils
 
+  // Each child hands in their own work.
+  claim if succeeds {
+    every (child, script) in result {
+      every slate in script.slates { slate.is_work_of(@pupil(child).mind, skill) }
+    }
+  }
+
   bench = @call_up(called)
   paper = Paper(skill, edit @rng)
   var scripts = List<(Child, Script)>()
@@ -150,6 +157,15 @@ fn School.after_seat_work(self, child: Child, seating: Seating, edit rng: Rng) -
   pupil
 }
 
+// An exercise leaves the child's own work on their slate. Otherwise nobody writes on it.
+spec fn School.has_own_slate(self, child: Child, activity: Activity, earlier: Slate?) -> Bool {
+  if activity is :alone(skill) | :tutored(skill, _) {
+    @slate(child) is some(slate) and slate.is_work_of(@pupil(child).mind, skill)
+  } else {
+    @slate(child) == earlier
+  }
+}
+
 // Runs the afternoon, and sends everyone home. Hours that weren't used are lost.
 pub fn School.end_day(edit self, seating: Seating) {
   require not @is_over
@@ -162,9 +178,22 @@ pub fn School.end_day(edit self, seating: Seating) {
     }
   }
 
+  // The slates are each child's own work, by what they believe at home time.
+  claim every child: Child {
+    @has_own_slate(child, seating.activity(child, (old self).present()), (old self).slate(child))
+  }
+
   noon = copy self
   @doodlers.clear()
-  for child in Child.all {
+  for at, child in Child.all {
+    invariant every other: Child {
+      if Int(other) < at {
+        @has_own_slate(other, seating.activity(other, noon.present()), noon.slate(other))
+      } else {
+        @slate(other) == noon.slate(other)
+      }
+    }
+
     @pupils[Int(child)] = noon.after_seat_work(child, seating, edit @rng)
     if seating.activity(child, @present()) is :alone(skill) | :tutored(skill, _) {
       problem = draw(skill, edit @rng)

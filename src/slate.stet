@@ -1,7 +1,7 @@
 // One child's attempt at one problem. Only `attempt` can write on a slate.
 import ./mind { Mind }
 import ./problems { Problem }
-import ./skills { Flaw }
+import ./skills { Flaw, Skill }
 import ./working { Working, work }
 
 // A child who has no method copies the problem, and leaves it at that.
@@ -9,6 +9,18 @@ pub type Slate { pub readonly problem: Problem, pub readonly working: Working? }
 
 pub fn Slate.is_wrong(self) -> Bool {
   @working is some(written) and written.answer != @problem.true_answer()
+}
+
+// The slate shows a problem in this skill, worked with this child's own flaws and no others, or
+// left unanswered if the child has no method.
+pub spec fn Slate.is_work_of(self, child: Mind, skill: Skill) -> Bool {
+  has_method = child.belief(skill).method != :unknown
+  @problem.skill() == skill
+    and if @working is some(written) {
+      has_method and written == work(@problem, child.flaws())
+    } else {
+      not has_method
+    }
 }
 
 pub fn attempt(child: Mind, problem: Problem) -> Slate {
