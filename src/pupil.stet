@@ -1,6 +1,8 @@
 // How a child fares in a lesson, with a tutor or alone. The game's luck and pace are all here.
 import random { Rng }
-import ./mind { Firmness, Mind, is_limited_by_tutor, is_passed_on, keeps_mastery, mastery }
+import ./mind {
+  Firmness, Mind, changes_only, is_limited_by_tutor, is_passed_on, keeps_mastery, mastery,
+}
 import ./roster { Child }
 import ./skills { Flaw, Skill }
 
@@ -41,6 +43,8 @@ pub type Pupil {
   claim every method { keeps_mastery(old @mind, @mind) }
 
 fn any_flaw(skill: Skill, edit rng: Rng) -> Flaw {
+  claim result.skill == skill
+
   rng.choice(skill.flaws()) else panic("every skill has flaws")
 }
 
@@ -86,6 +90,8 @@ fn Pupil.reaction(self, skill: Skill) -> Reaction {
 
 // A child who lacks the foundations takes in half as much, and often fills the gap with a guess.
 pub fn Pupil.attend_lesson(edit self, skill: Skill, class_size: Int, edit rng: Rng) -> Reaction {
+  claim changes_only(skill, old @mind, @mind)
+
   reaction = @reaction(skill)
   is_new = @mind.belief(skill).method == :unknown
   effort = @paced(lesson_effort(class_size))

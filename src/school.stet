@@ -3,7 +3,7 @@
 import random { Rng }
 import ./almanac { Almanac, Day, last_day }
 import ./exam { Outcome, examine }
-import ./mind { Mind, is_limited_by_tutor, is_passed_on, keeps_mastery, mastery }
+import ./mind { Mind, changes_only, is_limited_by_tutor, is_passed_on, keeps_mastery, mastery }
 import ./paper { Paper, Script }
 import ./problems { draw }
 import ./pupil { Pupil, Reaction }
@@ -46,8 +46,18 @@ pub type School {
       keeps_mastery((old self).pupil(child).mind, @pupil(child).mind)
     }
   }
+  // The teacher has three hours a day: none comes back until the next morning, when all three do.
+  claim every method {
+    if @day == old @day {
+      @hours_left <= old @hours_left
+    } else {
+      @day == old @day + 1 and @hours_left == 3
+    }
+  }
 
 pub fn School.new(seed: Int) -> School {
+  claim result.day == 1 and result.hours_left == 3
+
   var rng = random.new(seed)
   almanac = Almanac(edit rng)
   pupils = Child.all.map(child => Pupil(child, edit rng))
@@ -63,8 +73,19 @@ pub fn School.is_away(self, child: Child) -> Bool { @almanac.is_away(child, @day
 
 pub fn School.present(self) -> List<Child> { Child.all.filter(child => not @is_away(child)) }
 
+spec fn School.bench(self, called: [Child]) -> [Child] {
+  Child.all.filter(child => not @is_away(child)).filter(child => called.has(child))
+}
+
+spec fn School.can_call_up(self, called: [Child]) -> Bool {
+  @hours_left > 0 and 1 <= @bench(called).size <= 6
+}
+
 // Spends an hour, and returns those who come to the bench for it, each once.
 fn School.call_up(edit self, called: [Child]) -> List<Child> {
+  claim succeeds == (old self).can_call_up(called)
+  claim if succeeds { result == (old self).bench(called) }
+
   bench = @present().filter(child => called.has(child))
   if @hours_left == 0 { fail Refusal.no_hours_left }
   if bench.is_empty() { fail Refusal.nobody_here }
@@ -74,7 +95,14 @@ fn School.call_up(edit self, called: [Child]) -> List<Child> {
 }
 
 pub fn School.teach(edit self, called: [Child], skill: Skill) -> List<(Child, Reaction)> {
+  claim succeeds == (old self).can_call_up(called)
   claim if fails { identical(self, old self) } else { @hours_left == old @hours_left - 1 }
+
+  // A lesson reaches only those who were called, and only in the skill that's taught.
+  claim every child: Child {
+    (called.has(child) or @pupil(child) == (old self).pupil(child))
+      and changes_only(skill, (old self).pupil(child).mind, @pupil(child).mind)
+  }
 
   bench = @call_up(called)
   var reactions = List<(Child, Reaction)>()
@@ -88,6 +116,7 @@ pub fn School.teach(edit self, called: [Child], skill: Skill) -> List<(Child, Re
 
 // Returns, for each child who came, whether this was their mistake.
 pub fn School.correct(edit self, called: [Child], flaw: Flaw) -> List<(Child, Bool)> {
+  claim succeeds == (old self).can_call_up(called)
   claim if fails { identical(self, old self) } else { @hours_left == old @hours_left - 1 }
 
   bench = @call_up(called)
@@ -100,6 +129,7 @@ pub fn School.correct(edit self, called: [Child], flaw: Flaw) -> List<(Child, Bo
 }
 
 pub fn School.quiz(edit self, called: [Child], skill: Skill) -> List<(Child, Script)> {
+  claim succeeds == (old self).can_call_up(called)
   claim if fails { identical(self, old self) } else { @hours_left == old @hours_left - 1 }
   claim @pupils == old @pupils
 
