@@ -130,9 +130,19 @@ pub fn Mind.misunderstand(edit self, flaw: Flaw) {
   if own.method is not :flawed(_) { @believe(flaw.skill, :flawed(flaw), own.firmness) }
 }
 
+// A child who held the mistake has the right method in its place. Any other is just as they were.
+pub spec fn is_corrected(flaw: Flaw, before: Mind, after: Mind) -> Bool {
+  if before.holds(flaw) {
+    after.belief(flaw.skill).method == :sound and changes_only(flaw.skill, before, after)
+  } else {
+    after == before
+  }
+}
+
 // Naming a child's very mistake cures it at once, and half of the practice carries over.
 pub fn Mind.correct(edit self, flaw: Flaw, effort: Firmness) {
   claim not @holds(flaw)
+  claim is_corrected(flaw, old self, self)
 
   if @holds(flaw) {
     @believe(flaw.skill, :sound, @belief(flaw.skill).firmness / 2 + effort)

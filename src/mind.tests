@@ -59,6 +59,15 @@ test "only the right diagnosis cures a mistake at once" {
   expect child.belief(:borrow) == Belief { method: :sound, firmness: 80 }
 }
 
+test "a correction is no practice for a learner who doesn't hold the mistake" {
+  var child = ready_for(:borrow)
+  child.learn_from_teacher(:borrow, 40)
+  if each(false, true) { child.misunderstand(:free_ten) }
+  before = child
+  child.correct(:upside_down, 30)
+  expect child == before
+}
+
 test "practice teaches nothing to a child who has no method" {
   var child = Mind()
   child.practice(:count, 100)

@@ -1,7 +1,8 @@
 // How a child fares in a lesson, with a tutor or alone. The game's luck and pace are all here.
 import random { Rng }
 import ./mind {
-  Firmness, Mind, changes_only, is_limited_by_tutor, is_passed_on, keeps_mastery, mastery,
+  Firmness, Mind, changes_only, is_corrected, is_limited_by_tutor, is_passed_on, keeps_mastery,
+  mastery,
 }
 import ./roster { Child }
 import ./skills { Flaw, Skill }
@@ -104,6 +105,9 @@ pub fn Pupil.attend_lesson(edit self, skill: Skill, class_size: Int, edit rng: R
 
 // Returns whether the diagnosis was right.
 pub fn Pupil.hear_correction(edit self, flaw: Flaw, class_size: Int) -> Bool {
+  claim result == (old @mind).holds(flaw)
+  claim is_corrected(flaw, old @mind, @mind)
+
   was_held = @mind.holds(flaw)
   @mind.correct(flaw, lesson_effort(class_size))
   was_held

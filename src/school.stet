@@ -3,7 +3,9 @@
 import random { Rng }
 import ./almanac { Almanac, Day, last_day }
 import ./exam { Outcome, examine }
-import ./mind { Mind, changes_only, is_limited_by_tutor, is_passed_on, keeps_mastery, mastery }
+import ./mind {
+  Mind, changes_only, is_corrected, is_limited_by_tutor, is_passed_on, keeps_mastery, mastery,
+}
 import ./paper { Paper, Script }
 import ./problems { draw }
 import ./pupil { Pupil, Reaction }
@@ -85,6 +87,11 @@ spec fn School.can_call_up(self, called: [Child]) -> Bool {
 fn School.call_up(edit self, called: [Child]) -> List<Child> {
   claim succeeds == (old self).can_call_up(called)
   claim if succeeds { result == (old self).bench(called) }
+  claim if succeeds {
+    every child: Child {
+      result.has(child) == (called.has(child) and not @is_away(child))
+    }
+  }
 
   bench = @present().filter(child => called.has(child))
   if @hours_left == 0 { fail Refusal.no_hours_left }
@@ -119,9 +126,26 @@ pub fn School.correct(edit self, called: [Child], flaw: Flaw) -> List<(Child, Bo
   claim succeeds == (old self).can_call_up(called)
   claim if fails { identical(self, old self) } else { @hours_left == old @hours_left - 1 }
 
+  // It cures those on the bench who hold the mistake, and does nothing for anyone else.
+  claim every child: Child {
+    if succeeds and called.has(child) and not @is_away(child) {
+      is_corrected(flaw, (old self).pupil(child).mind, @pupil(child).mind)
+    } else {
+      @pupil(child) == (old self).pupil(child)
+    }
+  }
+
   bench = @call_up(called)
   var outcomes = List<(Child, Bool)>()
-  for child in bench {
+  for at, child in bench {
+    invariant every other: Child {
+      if bench[..at].has(other) {
+        is_corrected(flaw, (old self).pupil(other).mind, @pupil(other).mind)
+      } else {
+        @pupil(other) == (old self).pupil(other)
+      }
+    }
+
     outcomes.push((child, @pupils[Int(child)].hear_correction(flaw, bench.size)))
   }
 
