@@ -79,6 +79,11 @@ fn Mind.watch(edit self, skill: Skill, shown: Belief, effort: Firmness) {
 }
 
 pub fn Mind.learn_from_teacher(edit self, skill: Skill, effort: Firmness) {
+  claim changes_only(skill, old self, self)
+  claim every flaw: Flaw {
+    if @holds(flaw) { (old self).holds(flaw) }
+  }
+
   @watch(skill, Belief { method: :sound, firmness: mastery }, effort)
 }
 
@@ -120,6 +125,9 @@ pub fn Mind.learn_from_tutor(edit self, tutor: Mind, skill: Skill, effort: Firmn
 
 // Practice drives in whichever method the child has.
 pub fn Mind.practice(edit self, skill: Skill, effort: Firmness) {
+  claim changes_only(skill, old self, self)
+  claim @belief(skill).method == (old self).belief(skill).method
+
   own = @belief(skill)
   if own.method != :unknown { @believe(skill, own.method, own.firmness + effort) }
 }

@@ -41,7 +41,23 @@ pub type Pupil {
   pub readonly mistakes: List<Mistake> = [],  // every one picked up, cured or not, oldest first
   quickness: Quickness,
 }
+  // The spring report can say where every flaw came from.
+  claim every flaw: Flaw {
+    if @mind.holds(flaw) { @mistakes.any(mistake => mistake.flaw == flaw) }
+  }
   claim every method { keeps_mastery(old @mind, @mind) }
+
+spec fn Mistake.is_new(self, before: Mind, after: Mind, origin: Origin) -> Bool {
+  @origin == origin and after.holds(@flaw) and not before.holds(@flaw)
+}
+
+// The record has gained just the flaws that the child picked up, each put down to this origin.
+pub spec fn is_blamed_on(origin: Origin, before: Pupil, after: Pupil) -> Bool {
+  every mistake: Mistake {
+    after.mistakes.has(mistake)
+      == (before.mistakes.has(mistake) or mistake.is_new(before.mind, after.mind, origin))
+  }
+}
 
 fn any_flaw(skill: Skill, edit rng: Rng) -> Flaw {
   claim result.skill == skill
@@ -71,16 +87,19 @@ pub fn Pupil.new(child: Child, edit rng: Rng) -> Pupil {
 
 fn Pupil.paced(self, effort: Firmness) -> Int { effort * @quickness / 100 }
 
-fn Pupil.note_new_flaws(edit self, before: Mind, origin: Origin) {
-  for flaw in @mind.flaws() {
-    if not before.holds(flaw) { @mistakes.push(Mistake { flaw, origin }) }
-  }
+fn new_mistakes(before: Mind, after: Mind, origin: Origin) -> List<Mistake> {
+  claim every mistake: Mistake { result.has(mistake) == mistake.is_new(before, after, origin) }
+
+  after.flaws().filter(flaw => not before.holds(flaw)).map(flaw => Mistake { flaw, origin })
 }
 
 fn Pupil.go_wrong(edit self, flaw: Flaw, origin: Origin) {
+  claim changes_only(flaw.skill, old @mind, @mind)
+  claim is_blamed_on(origin, old self, self)
+
   before = @mind
   @mind.misunderstand(flaw)
-  @note_new_flaws(before, origin)
+  @mistakes += new_mistakes(before, @mind, origin)
 }
 
 fn Pupil.reaction(self, skill: Skill) -> Reaction {
@@ -92,6 +111,10 @@ fn Pupil.reaction(self, skill: Skill) -> Reaction {
 // A child who lacks the foundations takes in half as much, and often fills the gap with a guess.
 pub fn Pupil.attend_lesson(edit self, skill: Skill, class_size: Int, edit rng: Rng) -> Reaction {
   claim changes_only(skill, old @mind, @mind)
+
+  // No tutor is blamed for a lesson. One lesson can wear a mistake away and breed it again, so what
+  // goes on record here isn't always new to the child.
+  claim every mistake in @mistakes { (old @mistakes).has(mistake) or mistake.origin == :muddled }
 
   reaction = @reaction(skill)
   is_new = @mind.belief(skill).method == :unknown
@@ -122,10 +145,11 @@ pub fn Pupil.work_with_tutor(
 ) {
   claim is_passed_on(old @mind, @mind, beliefs)
   claim is_limited_by_tutor(skill, old @mind, @mind, beliefs)
+  claim is_blamed_on(:caught(tutor), old self, self)
 
   before = @mind
   @mind.learn_from_tutor(beliefs, skill, @paced(tutoring_effort(class_size)))
-  @note_new_flaws(before, :caught(tutor))
+  @mistakes += new_mistakes(before, @mind, :caught(tutor))
 }
 
 // Explaining a method makes a tutor surer of it, right or wrong.
@@ -134,6 +158,9 @@ pub fn Pupil.explain(edit self, skill: Skill) {
 }
 
 pub fn Pupil.work_alone(edit self, skill: Skill, edit rng: Rng) {
+  claim changes_only(skill, old @mind, @mind)
+  claim is_blamed_on(:invented, old self, self)
+
   belief = @mind.belief(skill)
   risk = if belief.method == :unknown or not @mind.is_ready_for(skill) {
     0.15

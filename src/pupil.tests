@@ -1,6 +1,9 @@
 import ./minds { master_of, ready_for, sure_of }
 
-fn average(beliefs: Mind) -> Pupil { Pupil { mind: beliefs, quickness: 100 } }
+fn average(beliefs: Mind) -> Pupil {
+  mistakes = beliefs.flaws().map(flaw => Mistake { flaw, origin: :brought })
+  Pupil { mind: beliefs, mistakes, quickness: 100 }
+}
 
 test "a face shows how a lesson is going" {
   expect average(Mind()).reaction(:carry) == :lost
@@ -31,6 +34,21 @@ fn muddled_by_a_lesson(beliefs: Mind) -> Int {
 test "a gap in the foundations breeds misunderstandings" {
   expect muddled_by_a_lesson(Mind()) > 3 * muddled_by_a_lesson(ready_for(:carry))
   expect muddled_by_a_lesson(master_of(:carry)) == 0
+}
+
+test "a mistake that one lesson wears away and breeds again is put down to the lesson" {
+  var rng = random.new(1), relapses = 0
+  for _ in 0..100 {
+    var pupil = average(Mind())
+    pupil.go_wrong(:standstill, :brought)
+    _ = pupil.attend_lesson(:subtract, 1, edit rng)
+    if pupil.mind.holds(:standstill) {
+      expect pupil.mistakes.map(mistake => mistake.origin) == [:brought, :muddled]
+      relapses += 1
+    }
+  }
+
+  expect relapses > 0
 }
 
 test "a caught mistake is traced to its tutor, once" {

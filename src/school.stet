@@ -8,7 +8,7 @@ import ./mind {
 }
 import ./paper { Paper, Script }
 import ./problems { draw }
-import ./pupil { Pupil, Reaction }
+import ./pupil { Pupil, Reaction, is_blamed_on }
 import ./register { Record }
 import ./roster { Child }
 import ./seating { Activity, Seating }
@@ -183,19 +183,28 @@ fn School.would_doodle(self, child: Child, skill: Skill) -> Bool {
   not child.is_quiet and @pupil(child).mind.belief(skill).firmness == mastery
 }
 
-// An afternoon with this tutor may leave the child as `after`.
-spec fn School.is_tutored(self, child: Child, after: Pupil, skill: Skill, tutor: Child) -> Bool {
-  is_passed_on(@pupil(child).mind, after.mind, @pupil(tutor).mind)
-    and is_limited_by_tutor(skill, @pupil(child).mind, after.mind, @pupil(tutor).mind)
+// An afternoon that's spent in this way may leave the child as `after`.
+spec fn School.may_leave(self, child: Child, activity: Activity, after: Pupil) -> Bool {
+  before = @pupil(child)
+  match activity {
+    :away => after == before
+    :alone(skill) =>
+      changes_only(skill, before.mind, after.mind) and is_blamed_on(:invented, before, after)
+    :tutoring(skill) =>
+      changes_only(skill, before.mind, after.mind) and after.mistakes == before.mistakes
+    // Tutors pass on only what they themselves believe, in the skill that's set, and make nobody
+    // surer of it than they are.
+    :tutored(skill, tutor) => is_passed_on(before.mind, after.mind, @pupil(tutor).mind)
+      and is_limited_by_tutor(skill, before.mind, after.mind, @pupil(tutor).mind)
+      and is_blamed_on(:caught(tutor), before, after)
+  }
 }
 
 // The child as this afternoon will leave them.
 fn School.after_seat_work(self, child: Child, seating: Seating, edit rng: Rng) -> Pupil {
   claim if @is_away(child) { result == @pupil(child) }
   claim keeps_mastery(@pupil(child).mind, result.mind)
-  claim if seating.activity(child, @present()) is :tutored(skill, tutor) {
-    @is_tutored(child, result, skill, tutor)
-  }
+  claim @may_leave(child, seating.activity(child, @present()), result)
 
   var pupil = copy @pupil(child)
   match seating.activity(child, @present()) {
@@ -224,12 +233,8 @@ spec fn School.has_own_slate(self, child: Child, activity: Activity, earlier: Sl
 pub fn School.end_day(edit self, seating: Seating) {
   require not @is_over
 
-  // Tutors pass on only what they themselves believe, in the skill that's set, and make nobody
-  // surer of it than they are.
   claim every child: Child {
-    if seating.activity(child, (old self).present()) is :tutored(skill, tutor) {
-      (old self).is_tutored(child, @pupil(child), skill, tutor)
-    }
+    (old self).may_leave(child, seating.activity(child, (old self).present()), @pupil(child))
   }
 
   // The slates are each child's own work, by what they believe at home time.

@@ -1,3 +1,4 @@
+import ./pupil { Mistake }
 import ./seating { Group }
 import ./working { work }
 
@@ -38,7 +39,7 @@ test "a quiz goes in the register" {
   expect school.record(:otto).mark(:count) == :mastered
 }
 
-test "a tutor's mistake turns up on the pupils' slates" {
+test "a tutor's mistake turns up on the pupils' slates, and is put down to the tutor" {
   var school = School(1), seating = Seating()
   school.pupils[Int(Child.otto)] = arriving_with(:upside_down)
   seating.set_exercise(:wrens, :borrow)
@@ -47,6 +48,8 @@ test "a tutor's mistake turns up on the pupils' slates" {
   for child in seating.members(:wrens) {
     slate = school.slate(child) else panic("everyone was there")
     expect slate.working == work(slate.problem, [:upside_down])
+    expect school.pupil(child).mistakes.last()
+      == Mistake { flaw: :upside_down, origin: :caught(:otto) }
   }
 }
 
