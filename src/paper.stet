@@ -58,7 +58,7 @@ table problems_reached(firmness: Firmness) -> Size {
 }
 
 pub fn Paper.sit(self, child: Mind) -> Script {
-  claim if result.mark == :mastered { child.has_mastered(@skill) }
+  claim (result.mark == :mastered) == child.has_mastered(@skill)
   claim every slate in result.slates { slate.is_work_of(child, @skill) }
 
   belief = child.belief(@skill)

@@ -2,7 +2,7 @@
 import ./mind { Mind }
 import ./problems { Problem }
 import ./skills { Flaw, Skill }
-import ./working { Working, work }
+import ./working { Working, is_sound_in, work }
 
 // A child who has no method copies the problem, and leaves it at that.
 pub type Slate { pub readonly problem: Problem, pub readonly working: Working? }
@@ -35,6 +35,22 @@ pub fn attempt(child: Mind, problem: Problem) -> Slate {
     any flaw: Flaw { child.holds(flaw) }
   }
 
+  // Nor is a master of the skill, whatever they've misunderstood elsewhere.
+  claim if child.has_mastered(problem.skill()) { not result.is_wrong() }
+
+  proof a_master_is_sound(child, problem.skill())
+
   if child.belief(problem.skill()).method == :unknown { return Slate { problem, working: none } }
   Slate { problem, working: work(problem, child.flaws()) }
+}
+
+proof fn a_master_is_sound(child: Mind, skill: Skill) {
+  claim if child.has_mastered(skill) { is_sound_in(skill, child.flaws()) }
+  decreases Int(skill)
+
+  prove every foundation in skill.foundations {
+    if child.has_mastered(foundation) { is_sound_in(foundation, child.flaws()) }
+  } by {
+    a_master_is_sound(child, foundation)
+  }
 }

@@ -1,7 +1,7 @@
 // Arithmetic as a child does it, step by step. Each flaw bends one step, so a flaw in an early
 // skill also shows in the later work that uses that step. Nothing here is left to chance.
 import ./problems { Answer, Factor, Fraction, Problem, ThreeFigures, TwoFigures }
-import ./skills { Flaw }
+import ./skills { Flaw, Skill }
 
 // What a child chalks on the way to an answer.
 pub type Jottings =
@@ -13,6 +13,14 @@ pub type Jottings =
   | renamed(Fraction, Fraction)
 
 pub data Working { jottings: Jottings = :nothing, answer: Answer }
+
+// None of these flaws is in the skill, or in anything that it rests on.
+pub spec fn is_sound_in(skill: Skill, flaws: [Flaw]) -> Bool {
+  decreases Int(skill)
+
+  (every flaw in flaws { flaw.skill != skill })
+    and every foundation in skill.foundations { is_sound_in(foundation, flaws) }
+}
 
 // The numbers that a child says aloud, and the one where they stop.
 data Chant { said: List<Int> = [], reached: Int }
@@ -34,7 +42,7 @@ fn number_after(number: Int, flaws: [Flaw]) -> Int {
 }
 
 fn count_on(start: Int, steps: Size, flaws: [Flaw]) -> Chant {
-  claim if flaws.is_empty() { result.reached == start + steps }
+  claim if is_sound_in(:count, flaws) { result.reached == start + steps }
 
   var chant = Chant { reached: start }
   for _ in 0..steps { chant.say(number_after(chant.reached, flaws)) }
@@ -42,7 +50,7 @@ fn count_on(start: Int, steps: Size, flaws: [Flaw]) -> Chant {
 }
 
 fn add(start: Int, steps: Size, flaws: [Flaw]) -> Chant {
-  claim if flaws.is_empty() { result.reached == start + steps }
+  claim if is_sound_in(:add, flaws) { result.reached == start + steps }
 
   var chant = Chant { reached: start }
   for step in 0..steps {
@@ -59,7 +67,7 @@ fn add(start: Int, steps: Size, flaws: [Flaw]) -> Chant {
 }
 
 fn subtract(start: Int, steps: Size, flaws: [Flaw]) -> Chant {
-  claim if flaws.is_empty() { result.reached == start - steps }
+  claim if is_sound_in(:subtract, flaws) { result.reached == start - steps }
 
   var chant = Chant { reached: start }
   for step in 0..steps {
@@ -76,7 +84,7 @@ fn subtract(start: Int, steps: Size, flaws: [Flaw]) -> Chant {
 }
 
 fn times(steps: Size, size: Factor, flaws: [Flaw]) -> Chant {
-  claim if flaws.is_empty() { result.reached == steps * size }
+  claim if is_sound_in(:times, flaws) { result.reached == steps * size }
 
   var chant = Chant { reached: 0 }
   for step in 0..steps {
@@ -194,6 +202,9 @@ fn add_fractions(a: Fraction, b: Fraction, flaws: [Flaw]) -> Working {
 pub fn work(problem: Problem, flaws: [Flaw]) -> Working {
   // Without a misunderstanding, there's no wrong answer.
   claim if flaws.is_empty() { result.answer == problem.true_answer() }
+
+  // A misunderstanding spoils only its own skill, and those that are built on it.
+  claim if is_sound_in(problem.skill(), flaws) { result.answer == problem.true_answer() }
 
   match problem {
     :count_on(start, steps) => count_on(start, steps, flaws).working()
