@@ -34,6 +34,8 @@ fn draw_telling(flaw: Flaw, taken: [Problem], edit rng: Rng) -> Problem {
 
 // Unlike an exercise, a paper has a problem to bring out each flaw of its skill.
 pub fn Paper.new(skill: Skill, edit rng: Rng) -> Paper {
+  claim result.skill == skill
+
   var problems = List<Problem>()
   for flaw in skill.flaws() {
     invariant every problem in problems { problem.skill() == skill }

@@ -48,6 +48,9 @@ pub type School {
       keeps_mastery((old self).pupil(child).mind, @pupil(child).mind)
     }
   }
+  // What each child knew on the first day is kept for the spring.
+  claim @autumn_minds.size == @pupils.size
+  claim every method { @autumn_minds == old @autumn_minds }
   // The teacher has three hours a day: none comes back until the next morning, when all three do.
   claim every method {
     if @day == old @day {
@@ -59,6 +62,7 @@ pub type School {
 
 pub fn School.new(seed: Int) -> School {
   claim result.day == 1 and result.hours_left == 3
+  claim every child: Child { result.autumn_minds[Int(child)] == result.pupil(child).mind }
 
   var rng = random.new(seed)
   almanac = Almanac(edit rng)
@@ -272,8 +276,13 @@ pub fn School.end_day(edit self, seating: Seating) {
 
 pub fn School.examination(self) -> List<Outcome> {
   require @is_over
+  claim result.size == Child.all.size
+  claim every at, outcome in result {
+    outcome.child == Child.all[at] and outcome.is_true_of(@autumn_minds[at], @pupils[at])
+  }
 
   var rng = copy @rng
   papers = Skill.all.map(skill => Paper(skill, edit rng))
+  prove every skill: Skill { papers[Int(skill)].skill == skill }
   Child.all.map(child => examine(child, @autumn_minds[Int(child)], @pupil(child), papers))
 }

@@ -82,6 +82,17 @@ test "the year is twenty days, and hours can't be saved up" {
   expect school.teach([:ada], :count) fails :no_hours_left
 }
 
+test "the autumn figure is what that child had mastered on the first day" (seed: u32) {
+  var school = School(seed)
+  first_day = school.pupils.map(pupil => Skill.all.count(skill => pupil.mind.has_mastered(skill)))
+  while not school.is_over {
+    _ = school.teach(school.present()[..4], :count)
+    school.end_day(Seating())
+  }
+
+  expect school.examination().map(outcome => outcome.mastered_in_autumn) == first_day
+}
+
 fn pick<T: Copy>(items: [T], edit rng: Rng) -> T { items[rng.below(items.size)] }
 
 fn School.expect_own_work(self, child: Child, slate: Slate) {
