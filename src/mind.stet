@@ -23,6 +23,12 @@ pub type Mind { beliefs: [Belief; 10] }
   claim every skill: Skill, foundation: Skill {
     if @has_mastered(skill) and skill.foundations.has(foundation) { @has_mastered(foundation) }
   }
+  // Nor get more than part of the way there.
+  claim every skill: Skill, foundation: Skill {
+    if skill.foundations.has(foundation) and not @has_mastered(foundation) {
+      @belief(skill).method != :sound or @belief(skill).firmness <= unfounded_limit
+    }
+  }
   // A mastered skill is never lost.
   claim every method { keeps_mastery(old self, self) }
 
@@ -123,10 +129,25 @@ pub fn Mind.learn_from_tutor(edit self, tutor: Mind, skill: Skill, effort: Firmn
   if shown.method != :unknown { @watch(skill, shown, effort) }
 }
 
+// The child keeps their method, and is surer of it unless they have none or it can get no firmer.
+pub spec fn is_driven_in(skill: Skill, before: Mind, after: Mind) -> Bool {
+  own = before.belief(skill)
+  can_grow = match own.method {
+    :unknown => false
+    :sound => own.firmness < if before.is_ready_for(skill) { mastery } else { unfounded_limit }
+    :flawed(_) => own.firmness < mastery
+  }
+
+  changes_only(skill, before, after)
+    and own.is_within(after.belief(skill))
+    and (after.belief(skill).firmness > own.firmness) == can_grow
+}
+
 // Practice drives in whichever method the child has.
 pub fn Mind.practice(edit self, skill: Skill, effort: Firmness) {
   claim changes_only(skill, old self, self)
   claim @belief(skill).method == (old self).belief(skill).method
+  claim if effort > 0 { is_driven_in(skill, old self, self) }
 
   own = @belief(skill)
   if own.method != :unknown { @believe(skill, own.method, own.firmness + effort) }

@@ -63,6 +63,11 @@ pub fn Paper.sit(self, child: Mind) -> Script {
   claim (result.mark == :mastered) == child.has_mastered(@skill)
   claim every slate in result.slates { slate.is_work_of(child, @skill) }
 
+  // Without its foundations, a right method gets no further than shaky.
+  claim if child.belief(@skill).method == :sound and not child.is_ready_for(@skill) {
+    result.mark is :shaky | :mistaken
+  }
+
   belief = child.belief(@skill)
   slates =
     @problems.first_items(problems_reached(belief.firmness)).map(problem => attempt(child, problem))

@@ -1,8 +1,8 @@
 // How a child fares in a lesson, with a tutor or alone. The game's luck and pace are all here.
 import random { Rng }
 import ./mind {
-  Firmness, Mind, changes_only, is_corrected, is_limited_by_tutor, is_passed_on, keeps_mastery,
-  mastery,
+  Firmness, Mind, changes_only, is_corrected, is_driven_in, is_limited_by_tutor, is_passed_on,
+  keeps_mastery, mastery,
 }
 import ./roster { Child }
 import ./skills { Flaw, Skill }
@@ -154,6 +154,8 @@ pub fn Pupil.work_with_tutor(
 
 // Explaining a method makes a tutor surer of it, right or wrong.
 pub fn Pupil.explain(edit self, skill: Skill) {
+  claim is_driven_in(skill, old @mind, @mind)
+
   @mind.practice(skill, @paced(effort_of_explaining))
 }
 

@@ -4,7 +4,8 @@ import random { Rng }
 import ./almanac { Almanac, Day, last_day }
 import ./exam { Outcome, examine }
 import ./mind {
-  Mind, changes_only, is_corrected, is_limited_by_tutor, is_passed_on, keeps_mastery, mastery,
+  Mind, changes_only, is_corrected, is_driven_in, is_limited_by_tutor, is_passed_on, keeps_mastery,
+  mastery,
 }
 import ./paper { Paper, Script }
 import ./problems { draw }
@@ -195,7 +196,7 @@ spec fn School.may_leave(self, child: Child, activity: Activity, after: Pupil) -
     :alone(skill) =>
       changes_only(skill, before.mind, after.mind) and is_blamed_on(:invented, before, after)
     :tutoring(skill) =>
-      changes_only(skill, before.mind, after.mind) and after.mistakes == before.mistakes
+      is_driven_in(skill, before.mind, after.mind) and after.mistakes == before.mistakes
     // Tutors pass on only what they themselves believe, in the skill that's set, and make nobody
     // surer of it than they are.
     :tutored(skill, tutor) => is_passed_on(before.mind, after.mind, @pupil(tutor).mind)
