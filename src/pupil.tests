@@ -1,3 +1,4 @@
+import ./mind { Belief }
 import ./minds { master_of, ready_for, sure_of }
 
 fn average(beliefs: Mind) -> Pupil {
@@ -17,6 +18,45 @@ test "a smaller class learns more" {
   _ = few.attend_lesson(:count, 2, edit rng)
   _ = many.attend_lesson(:count, 6, edit rng)
   expect few.mind.belief(:count).firmness > many.mind.belief(:count).firmness
+}
+
+// How sure a beginner is of counting after one lesson, and after one afternoon with a tutor.
+fn first_gains(class_size: Int, quickness: Quickness) -> (Int, Int) {
+  beginner = Pupil { mind: Mind(), quickness }
+  var rng = random.new(1), taught = copy beginner, tutored = copy beginner
+  _ = taught.attend_lesson(:count, class_size, edit rng)
+  tutored.work_with_tutor(:otto, master_of(:count), :count, class_size)
+  (taught.mind.belief(:count).firmness, tutored.mind.belief(:count).firmness)
+}
+
+test first_gains {
+  1, 100 => (50, 34)
+  2, 100 => (50, 34)
+  3, 100 => (40, 26)
+  4, 100 => (40, 26)
+  5, 100 => (32, 17)
+  6, 100 => (32, 17)
+  7, 100 => (32, 7)
+  1, 80  => (40, 27)
+  1, 120 => (60, 40)
+}
+
+test "a child who is lost takes in half of a lesson" {
+  var rng = random.new(1), pupil = average(Mind())
+  _ = pupil.attend_lesson(:add, 1, edit rng)
+  expect pupil.mind.belief(:add).firmness == 25
+}
+
+test "working alone drives a method in, right or wrong, and explaining it does so faster" {
+  var rng = random.new(1), learner = Mind()
+  learner.learn_from_teacher(:count, 60)
+  if each(false, true) { learner.misunderstand(:twins) }
+  method = learner.belief(:count).method
+  var pupil = average(learner)
+  pupil.work_alone(:count, edit rng)
+  expect pupil.mind.belief(:count) == Belief { method, firmness: 66 }
+  pupil.explain(:count)
+  expect pupil.mind.belief(:count) == Belief { method, firmness: 76 }
 }
 
 // How many of a thousand such children come out of one lesson with a misunderstanding.

@@ -27,6 +27,66 @@ test "a lesson reaches those who are there, and leaves a gap for the rest" {
   expect school.pupil(absent).mind.belief(:fractions).method == :unknown
 }
 
+fn School.absent(self) -> List<Child> { Child.all.filter(child => @is_away(child)) }
+
+test "a lesson's class is those on the bench, leaving out any who are away" {
+  var school = School { ..School(1), day: 7 }, rng = random.new(1)
+  bench = copy school.present()[..each(1..=6)]
+  var expected = copy school.pupils
+  _ = school.teach(bench + school.absent(), :fractions)
+  for child in bench {
+    _ = expected[Int(child)].attend_lesson(:fractions, bench.size, edit rng)
+    expect school.pupil(child).mind.belief(:fractions).firmness
+      == expected[Int(child)].mind.belief(:fractions).firmness
+  }
+}
+
+test "a correction does more for a smaller class, and says who needed it" {
+  var school = School { ..School(1), day: 7, pupils: List.filled(15, arriving_with(:free_ten)) }
+  (class_size, firmness) = each((2, 100), (3, 90), (5, 82))
+  bench = copy school.present()[..class_size]
+  for is_needed in [true, false] {
+    expect school.correct(bench + school.absent(), :free_ten)
+      == bench.map(child => (child, is_needed))
+    for child in bench {
+      expect school.pupil(child).mind.belief(:borrow).firmness == firmness
+    }
+  }
+}
+
+test "a tutor's class is those who heed her, leaving out any who are away or too old" {
+  var school = School { ..School(1), day: 2 }, seating = Seating()
+  present = school.present()
+  tutor = present[present.size - 2]
+  heeding = present[..each(1..=8)]
+  others = school.absent() + present.filter(child => child.age >= tutor.age)
+  for child in others + heeding { seating.seat(child, :terns) }
+  seating.set_exercise(:terns, :add)
+  seating.appoint(:terns, tutor)
+
+  var expected = copy school.pupils
+  for child in heeding {
+    expected[Int(child)].work_with_tutor(tutor, school.pupil(tutor).mind, :add, heeding.size)
+  }
+
+  school.end_day(seating)
+  for child in heeding { expect school.pupil(child) == expected[Int(child)] }
+  expect school.pupil(:ada).mind.belief(:add).firmness > 0
+}
+
+test "a tutor grows surer by explaining, and her pupil gets only as far as she had at noon" {
+  var school = School(1), seating = Seating()
+  _ = school.teach(Child.all[9..], :fractions)
+  at_noon = school.pupil(:nell).mind.belief(:fractions)
+  seating.seat(:ada, :terns)
+  seating.set_exercise(:terns, :fractions)
+  seating.appoint(:terns, :nell)
+  school.end_day(seating)
+  expect school.pupil(:nell).mind.belief(:fractions).firmness > at_noon.firmness
+  expect school.pupil(:ada).mind.belief(:fractions) == at_noon
+  expect school.slate(:nell) is none
+}
+
 test "a quiet child nods even when lost" {
   var school = School(1)
   expect school.teach([:ada, :ben], :divide) == [(:ada, :lost), (:ben, :nods)]
