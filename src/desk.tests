@@ -17,6 +17,30 @@ test "a group says who won't heed its tutor" {
   ]
 }
 
+test "a slate is drawn under its owner's name" {
+  var school = School(1)
+  expect slates(Child.all, school) == ["There's nothing on those slates yet."]
+  school.end_day(Seating())
+  (some(ben), some(kit)) = (school.slate(:ben), school.slate(:kit)) else panic("everyone was there")
+  expect slates([:ben, :kit], school) == draw_slates([("Ben: count", ben), ("Kit: carry", kit)])
+}
+
+// The claims about foundations read the same table as the code, so they wouldn't notice a lost one.
+test "the notebook says what each skill rests on" {
+  expect contents()[1..11] == [
+    "  count      counting          rests on nothing",
+    "  add        adding            rests on count",
+    "  subtract   taking away       rests on count",
+    "  place      place value       rests on count",
+    "  carry      carrying          rests on add and place",
+    "  borrow     borrowing         rests on subtract and place",
+    "  times      times tables      rests on add",
+    "  multiply   multiplying       rests on times and carry",
+    "  divide     short division    rests on times and borrow",
+    "  fractions  adding fractions  rests on multiply and divide",
+  ]
+}
+
 test "the notebook describes every mistake" {
   flaw = each(skills.Flaw.all)
   expect page(flaw.skill).any(line => line.contains(flaw.word()) and line.contains(flaw.habit))
