@@ -31,6 +31,66 @@ test "a sum in one line" {
   expect in_one_line(attempt(child, :divide(416, 4))) == "416 / 4 = ?"
 }
 
+const half_and_two_thirds: Problem =
+  :add_fractions(Fraction { top: 1, bottom: 2 }, Fraction { top: 2, bottom: 3 })
+
+test question {
+  :count_on(37, 4)          => "4 on from 37"
+  :add(8, 5)                => "8 + 5"
+  :subtract(9, 3)           => "9 - 3"
+  :write_in_figures(300)    => "three hundred"
+  :add_columns(47, 38)      => "47 + 38"
+  :subtract_columns(52, 38) => "52 - 38"
+  :times(7, 6)              => "7 x 6"
+  :multiply(47, 3)          => "47 x 3"
+  :divide(572, 4)           => "572 / 4"
+  half_and_two_thirds       => "1/2 + 2/3"
+}
+
+test "each kind of written sum shows the problem that was worked, and the child's own jottings" {
+  drawn = draw_slates([
+    ("Ada", attempt(sure_of(:wrong_carry), :add_columns(47, 38))),
+    ("Ben", attempt(sure_of(:early_carry), :multiply(47, 3))),
+    ("Cora", attempt(sure_of(:closed_gap), :divide(416, 4))),
+    ("Davy", attempt(sure_of(:as_heard), :write_in_figures(342))),
+    ("Elsie", attempt(sure_of(:tail_off), :times(7, 6))),
+    ("Finn", attempt(sure_of(:same_tops), half_and_two_thirds)),
+  ])
+  expect drawn.join("\n") == """
+    +- Ada ------------------+ +- Ben ------------------+ +- Cora -----------------+
+    |            5           | |            2           | |            1  4        |
+    |            4  7        | |            4  7        | |      ----------        |
+    |         +  3  8        | |         x     3        | |   4  )  4  1  6        |
+    |        --------        | |        --------        | |         4  1 16        |
+    |         1  2  1        | |         1  8  1        | |                        |
+    +- WRONG: it's 85 -------+ +- WRONG: it's 141 ------+ +- WRONG: it's 104 ------+
+    +- Davy -----------------+ +- Elsie ----------------+ +- Finn -----------------+
+    | three hundred          | | 7 x 6 = 32             | | 1/2 + 2/3              |
+    | and forty-two          | | 6 12 18 24 30 31 32    | | = 1/6 + 2/6            |
+    |   3  0  0  4  2        | |                        | | = 3/6                  |
+    +- WRONG: it's 342 ------+ +- WRONG: it's 42 -------+ +- WRONG: it's 7/6 ------+
+    """
+}
+
+test "a number in words reads back as that number" {
+  ones = "one two three four five six seven eight nine ten".words().list()
+  teens =
+    "eleven twelve thirteen fourteen fifteen sixteen seventeen eighteen nineteen".words().list()
+  tens = "twenty thirty forty fifty sixty seventy eighty ninety".words().list()
+  for number in 100..=999 {
+    spoken = question(:write_in_figures(number)).replace("-", " ")
+    var heard = 0
+    for word in spoken.words() {
+      if ones.find(word) is some(at) { heard += at + 1 }
+      if teens.find(word) is some(at) { heard += at + 11 }
+      if tens.find(word) is some(at) { heard += 10 * (at + 2) }
+      if word == "hundred" { heard *= 100 }
+    }
+
+    expect heard == number
+  }
+}
+
 test "the chalk stays inside the frame" {
   flaw = each(Flaw.all)
   var rng = random.new(4)
