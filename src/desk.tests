@@ -46,6 +46,21 @@ test "the notebook describes every mistake" {
   expect page(flaw.skill).any(line => line.contains(flaw.word()) and line.contains(flaw.habit))
 }
 
+test "the almanac says whom each season takes" {
+  expect almanac(School(7)) == [
+    "Days 2 to 3: the barley harvest, at Dunn's and Crewe's",
+    "  Hugh, Ivy, Milo and Nell",
+    "Days 4 to 6: the apple picking, at Eskell's",
+    "  Elsie, Jonah and Otto",
+    "Days 6 to 8: the potato lifting, at Brandt's, Aldous's and Dunn's",
+    "  Finn, Greta, Ivy, Kit, Lena and Nell",
+    "Day 13: the deep snow, at Crewe's and Eskell's",
+    "  Cora, Elsie, Hugh, Jonah, Milo and Otto",
+    "Days 17 to 18: the lambing, at Brandt's and Aldous's",
+    "  Kit and Lena",
+  ]
+}
+
 test "every page fits in 80 columns" {
   var school = School(1)
   school.end_day(Seating())

@@ -1,3 +1,5 @@
+import ./skills { Flaw, Skill }
+
 fn Game.hear(edit self, line: Str) -> Text { @respond(line).join("\n") }
 
 test "refusals say why, and cost nothing" {
@@ -30,19 +32,75 @@ test "the afternoon follows the standing orders" {
   expect game.hear("next").contains("Terns, at counting alone:\n  Ada ")
 }
 
+data DayPlan {
+  child: Child,
+  tutor: Child,
+  group: Group,
+  lesson: Skill,
+  quiz: Skill,
+  exercise: Skill,
+  flaw: Flaw,
+}
+
+// Ada and Ben are from different farms, so one of them is there on each of these days.
+test "typed orders do to the school just what they say" (seed: u32, plans: [DayPlan; 8]) {
+  var game = Game(seed), school = School(seed), seating = Seating()
+  for plan in plans {
+    (name, group) = (plan.child.name, plan.group.name)
+    _ = game.hear("teach ada ben {name} {plan.lesson.name}")
+    _ = game.hear("correct ada ben {name} {plan.flaw.word()}")
+    _ = game.hear("quiz ada ben {name} {plan.quiz.name}")
+    _ = game.hear("group {group} {name}")
+    _ = game.hear("set {group} {plan.exercise.name}")
+    _ = game.hear("tutor {group} {plan.tutor.name}")
+    evening = game.hear("next")
+
+    called: List<Child> = [:ada, :ben, plan.child]
+    _ = school.teach(called, plan.lesson)
+    _ = school.correct(called, plan.flaw)
+    _ = school.quiz(called, plan.quiz)
+    seating.seat(plan.child, plan.group)
+    seating.set_exercise(plan.group, plan.exercise)
+    seating.appoint(plan.group, plan.tutor)
+    present = school.present()
+    school.end_day(seating)
+
+    expect game.seating == seating
+    expect evening.starts_with(scenes.afternoon(school, seating, present).join("\n"))
+    expect game.respond("slates") == desk.slates(Child.all, school)
+    expect game.respond("register") == desk.register(school, seating)
+  }
+
+  while not school.is_over {
+    _ = game.hear("next")
+    school.end_day(seating)
+  }
+
+  expect game.school.examination() == school.examination()
+}
+
+test "a mistake that a quiz shows can be cured by name" {
+  var game = Game(7)
+  expect game.hear("quiz milo borrow").contains("Milo   makes mistakes")
+  expect game.hear("correct milo gives-up").contains("The penny drops for Milo.")
+  expect game.hear("quiz milo borrow").contains("Milo   mastered")
+}
+
 test "a child who is too old for the tutor is seen to work alone" {
   var game = Game(1)
   _ = game.hear("tutor robins greta")
   expect game.hear("next").contains("\n  Hugh worked alone.\n")
 }
 
-test "the morning names just those who are away" (seed: u32) {
+test "the morning and the room name just those who are away" (seed: u32) {
   var game = Game(seed)
   while not game.is_over() {
     news = scenes.morning(game.school).join(" ")
     notices = news.split('.').filter(sentence => sentence.contains("Away for"))
+    room = game.hear("room")
     for child in Child.all {
       expect notices.any(notice => notice.contains(child.first_name)) == game.school.is_away(child)
+      expect room.contains("{child.first_name} {child.age} (away)") == game.school.is_away(child)
     }
 
     _ = game.hear("next")
