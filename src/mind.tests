@@ -43,6 +43,20 @@ test "a pupil gets no further than the tutor" {
   expect child == tutor
 }
 
+test "a less sure tutor doesn't shake a pupil who agrees with them" {
+  var tutor = Mind(), child = Mind()
+  tutor.learn_from_teacher(:count, 30)
+  child.learn_from_teacher(:count, 80)
+  child.learn_from_tutor(tutor, :count, 20)
+  expect child.belief(:count) == Belief { method: :sound, firmness: 80 }
+}
+
+test "a child who has a wrong rule doesn't make up another" {
+  var child = sure_of(:free_ten)
+  child.misunderstand(:gives_up)
+  expect child == sure_of(:free_ten)
+}
+
 test "lessons wear a mistake down slowly" {
   var child = sure_of(:free_ten)
   for _ in 0..9 { child.learn_from_teacher(:borrow, 30) }

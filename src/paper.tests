@@ -18,6 +18,13 @@ test "a surer child gets further through the paper" {
   }
 }
 
+test problems_reached {
+  59  => 1
+  60  => 2
+  99  => 2
+  100 => 3
+}
+
 test "two flaws that cancel out aren't taken for mastery" {
   var child = Mind()
   child.misunderstand(:twins)

@@ -48,15 +48,14 @@ test "a child who is lost takes in half of a lesson" {
 }
 
 test "working alone drives a method in, right or wrong, and explaining it does so faster" {
-  var rng = random.new(1), learner = Mind()
-  learner.learn_from_teacher(:count, 60)
-  if each(false, true) { learner.misunderstand(:twins) }
-  method = learner.belief(:count).method
-  var pupil = average(learner)
-  pupil.work_alone(:count, edit rng)
-  expect pupil.mind.belief(:count) == Belief { method, firmness: 66 }
-  pupil.explain(:count)
-  expect pupil.mind.belief(:count) == Belief { method, firmness: 76 }
+  var rng = random.new(1), beliefs = learner(60)
+  if each(false, true) { beliefs.misunderstand(:crowding) }
+  method = beliefs.belief(:carry).method
+  var pupil = average(beliefs)
+  pupil.work_alone(:carry, edit rng)
+  expect pupil.mind.belief(:carry) == Belief { method, firmness: 66 }
+  pupil.explain(:carry)
+  expect pupil.mind.belief(:carry) == Belief { method, firmness: 76 }
 }
 
 // How many of a thousand such children come out of one lesson with a misunderstanding.
@@ -74,6 +73,45 @@ fn muddled_by_a_lesson(beliefs: Mind) -> Int {
 test "a gap in the foundations breeds misunderstandings" {
   expect muddled_by_a_lesson(Mind()) > 3 * muddled_by_a_lesson(ready_for(:carry))
   expect muddled_by_a_lesson(master_of(:carry)) == 0
+}
+
+fn learner(firmness: Firmness) -> Mind {
+  var child = ready_for(:carry)
+  child.learn_from_teacher(:carry, firmness)
+  child
+}
+
+test "with the foundations in place, only a first lesson can breed a mistake" {
+  expect muddled_by_a_lesson(ready_for(:carry)) > 0
+  expect muddled_by_a_lesson(learner(10)) == 0
+}
+
+// How many of a thousand such children make up a mistake in one afternoon alone.
+fn invented_alone(beliefs: Mind) -> Int {
+  var rng = random.new(1), total = 0
+  for _ in 0..1000 {
+    var pupil = average(beliefs)
+    pupil.work_alone(:carry, edit rng)
+    total += pupil.mistakes.count(mistake => mistake.origin == :invented)
+  }
+
+  total
+}
+
+test "working alone breeds mistakes only in the unsure, and most in those with nothing to go on" {
+  var unfounded = Mind()
+  unfounded.learn_from_teacher(:carry, mastery)
+  unsure = invented_alone(learner(49))
+  expect invented_alone(learner(50)) == 0
+  expect unsure > 0
+  expect invented_alone(ready_for(:carry)) > 2 * unsure
+  expect invented_alone(unfounded) > 2 * unsure
+}
+
+test "some children are slower than the average, and some quicker" {
+  var rng = random.new(1)
+  paces = Child.all.map(child => Pupil(child, edit rng).quickness)
+  expect paces.any(pace => pace < 100) and paces.any(pace => pace > 100)
 }
 
 test "a mistake that one lesson wears away and breeds again is put down to the lesson" {

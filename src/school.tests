@@ -99,6 +99,17 @@ test "a quiz goes in the register" {
   expect school.record(:otto).mark(:count) == :mastered
 }
 
+test "the register holds the last quiz, on that child's line alone" {
+  var school = School(1)
+  school.pupils[Int(Child.otto)] = arriving_with(:free_ten)
+  _ = school.quiz([:otto], :borrow)
+  expect school.record(:otto).mark(:borrow) == :mistaken
+  _ = school.correct(Child.all[9..], :free_ten)
+  _ = school.quiz([:otto], :borrow)
+  expect school.record(:otto).mark(:borrow) == :nearly
+  expect Child.all.filter(child => school.record(child) != Record()) == [:otto]
+}
+
 test "a tutor's mistake turns up on the pupils' slates, and is put down to the tutor" {
   var school = School(1), seating = Seating()
   school.pupils[Int(Child.otto)] = arriving_with(:upside_down)
@@ -129,6 +140,24 @@ test "a child who is sure doodles, right or wrong, unless they're quiet" {
   school.end_day(seating)
   expect school.doodlers.has(:nell) == (skill != :fractions)
   expect not school.doodlers.has(:otto)
+}
+
+test "a child can master a skill alone, and doodles only on an afternoon that she began sure" {
+  var school = School(1), seating = Seating()
+  school.pupils[Int(Child.ada)] = arriving_with(:free_ten)
+  _ = school.correct(Child.all[..3], :free_ten)
+  seating.set_exercise(:wrens, :borrow)
+  while not school.pupil(:ada).mind.has_mastered(:borrow) {
+    expect school.day <= 3
+    school.end_day(seating)
+    expect not school.doodlers.has(:ada)
+  }
+
+  school.end_day(seating)
+  expect school.doodlers.has(:ada)
+  seating.set_exercise(:wrens, :fractions)
+  school.end_day(seating)
+  expect not school.doodlers.has(:ada)
 }
 
 test "the year is twenty days, and hours can't be saved up" {
@@ -168,6 +197,7 @@ fn School.spend_day_at_random(edit self, edit seating: Seating, edit rng: Rng) {
   _ = @correct(rng.sample(@present(), 5), pick(Flaw.all, edit rng))
   for (child, script) in @quiz(rng.sample(@present(), 5), pick(Skill.all, edit rng)) {
     for slate in script.slates { @expect_own_work(child, slate) }
+    expect @record(child).mark(script.slates[0].problem.skill()) == script.mark
   }
 
   workers =
