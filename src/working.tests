@@ -37,6 +37,80 @@ test "each flaw gives its own telltale answer" {
   expect work(problem, [flaw]).answer == answer
 }
 
+fn as_written(figures: Str) -> Int { figures.to_int() else panic("these are all figures") }
+
+// What one flaw makes of a problem in its own skill, by a formula from the flaw's description. It
+// takes none of the child's steps, so it shares no slip with `work`.
+fn by_formula(flaw: Flaw, problem: Problem) -> Answer {
+  if problem is :add_fractions(a, b) {
+    bottom = if flaw == :straight_across { a.bottom + b.bottom } else { a.bottom * b.bottom }
+    return :fraction(over(a.top + b.top, bottom))
+  }
+
+  :whole(match (flaw, problem) {
+    (:circling, :count_on(start, steps)) => start / 10 * 10 + (start + steps) % 10
+    (:twins, :count_on(start, steps)) => start + steps + (start + steps) / 11 - start / 11
+    (:first_finger, :add(a, b)) => a + b - 1
+    (:ten_fingers, :add(a, b)) => (a + b - 1) % 10 + 1
+    (:standstill, :subtract(a, b)) => a - b + 1
+    (:skip_ten, :subtract(a, b)) => if a - b <= 10 < a { a - b - 1 } else { a - b }
+    (:as_heard, :write_in_figures(n)) => as_written("{n / 100}00{n % 100}")
+    (:no_zero, :write_in_figures(n)) => as_written("{n}".replace("0", ""))
+    (:teen_flip, :write_in_figures(n)) => if n % 100 is 13..=19 {
+      as_written("{n / 100}{n % 10}1")
+    } else {
+      n
+    }
+    (:lost_carry, :add_columns(a, b)) => a + b - 10
+    (:crowding, :add_columns(a, b)) => as_written("{a / 10 + b / 10}{a % 10 + b % 10}")
+    (:wrong_carry, :add_columns(a, b)) => as_written("{a / 10 + b / 10 + (a + b) % 10}1")
+    (:upside_down, :subtract_columns(a, b)) => as_written("{a / 10 - b / 10}{b % 10 - a % 10}")
+    (:free_ten, :subtract_columns(a, b)) => a - b + 10
+    (:gives_up, :subtract_columns(a, b)) => (a / 10 - b / 10) * 10
+    (:from_zero, :times(steps, size)) => (steps - 1) * size
+    (:tail_off, :times(steps, size)) => min(steps, 5) * size + max(steps - 5, 0)
+    (:early_carry, :multiply(a, b)) => a * b + a % 10 * b / 10 * (b - 1) * 10
+    (:ones_only, :multiply(a, b)) => a / 10 * 10 + a % 10 * b
+    (:no_leftovers, :divide(a, b)) => as_written("{a / 100 / b}{a / 10 % 10 / b}{a % 10 / b}")
+    (:closed_gap, :divide(a, b)) => as_written("{a / b}".replace("0", ""))
+    else => panic("the problem is in the flaw's own skill")
+  })
+}
+
+test "each flaw does what the notebook says, on the problems that are set" {
+  flaw = each(Flaw.all)
+  var rng = random.new(1)
+  for _ in 0..1000 {
+    problem = draw(flaw.skill, edit rng)
+    expect work(problem, [flaw]).answer == by_formula(flaw, problem)
+  }
+}
+
+// The earlier skills' flaws that can spoil a problem in this one.
+fn inherited_flaws(skill: Skill) -> Text {
+  var rng = random.new(1)
+  drawn = List.filled_by(500, _ => draw(skill, edit rng))
+  spoilers = Flaw.all.filter(flaw => {
+    flaw.skill != skill
+      and drawn.any(problem => work(problem, [flaw]).answer != problem.true_answer())
+  })
+
+  spoilers.map(flaw => flaw.word()).join(" ")
+}
+
+test inherited_flaws {
+  :count     => ""
+  :add       => "twins"
+  :subtract  => ""
+  :place     => ""
+  :carry     => "twins first-finger ten-fingers"
+  :borrow    => "standstill skip-ten"
+  :times     => ""
+  :multiply  => "lost-carry crowding wrong-carry from-zero tail-off"
+  :divide    => ""
+  :fractions => ""
+}
+
 test "a flaw stays hidden where the problem doesn't touch it" {
   expect work(:subtract_columns(58, 32), [:upside_down]).answer == :whole(26)
   expect work(:add_columns(41, 38), [:wrong_carry]).answer == :whole(79)
