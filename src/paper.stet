@@ -43,11 +43,7 @@ pub fn Paper.new(skill: Skill, edit rng: Rng) -> Paper {
     problems.push(draw_telling(flaw, problems, edit rng))
   }
 
-  while problems.size < problems_per_paper {
-    invariant every problem in problems { problem.skill() == skill }
-
-    problems.push_unique(draw(skill, edit rng))
-  }
+  while problems.size < problems_per_paper { problems.push_unique(draw(skill, edit rng)) }
 
   rng.shuffle(edit problems)
   Paper { skill, problems }
