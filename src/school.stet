@@ -43,6 +43,8 @@ pub type School {
       if (old self).is_away(child) { @pupil(child) == (old self).pupil(child) }
     }
   }
+  // Nor can a child stop being absent partway through the day.
+  claim every method { @almanac == old @almanac }
   // Nothing that goes on in the school costs a child a skill that they've mastered.
   claim every method {
     every child: Child {
@@ -162,7 +164,11 @@ pub fn School.quiz(edit self, called: [Child], skill: Skill) -> List<(Child, Scr
   claim if fails { identical(self, old self) } else { @hours_left == old @hours_left - 1 }
   claim @pupils == old @pupils
 
-  // Each child hands in their own work.
+  // Everyone on the bench hands in a script, and it's their own work.
+  claim if succeeds {
+    result.map(((child, _)) => child) == (old self).bench(called)
+  }
+
   claim if succeeds {
     every (child, script) in result {
       every slate in script.slates { slate.is_work_of(@pupil(child).mind, skill) }
@@ -238,6 +244,8 @@ spec fn School.has_own_slate(self, child: Child, activity: Activity, earlier: Sl
 pub fn School.end_day(edit self, seating: Seating) {
   require not @is_over
 
+  // Each child learns only what their tutor, their exercise or their own explaining could give
+  // them.
   claim every child: Child {
     (old self).may_leave(child, seating.activity(child, (old self).present()), @pupil(child))
   }
