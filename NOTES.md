@@ -7,20 +7,22 @@
 ## Rules that must always hold
 1. A child can't master a skill without its foundations.
 2. A wrong answer comes from applying that child's actual misunderstanding to the problem shown. Nobody makes a random slip.
-3. Tutors pass on only what they themselves believe.
+3. Tutors pass on only what they themselves believe, only in the skill that's set, and make a pupil no surer of it than they are.
 4. An absent pupil learns nothing that day.
 5. The teacher has three hours a day, and an order that's refused costs nothing.
 6. The register and the examination never credit a child with a skill that the child hasn't mastered.
+7. A mastered skill is never lost.
+8. The spring report blames a tutor only for a mistake that the child caught from that tutor.
 
 ## Other rules that a player would notice
 - A child is up to standard on passing as many papers as their age less three, in any skills.
-- Smaller classes learn faster, from the teacher or a tutor, and each child has a hidden pace.
+- Smaller classes learn faster, from the teacher or a tutor, and each child has a hidden pace. Those who are away, or who won't heed the tutor, don't count toward a class.
 - Without its foundations, a right method gets no further than "shaky", and lessons in it often breed a mistake. A first lesson sometimes does so anyway, and so does working alone while unsure.
 - A mistake in a foundation also shows in later work that uses the same step. Some problems don't bring a mistake out.
 - A child with no method leaves the sum unanswered, and an unsure one finishes fewer sums in a quiz.
 - A lesson or a sound tutor wears a mistake down slowly. A correction cures it at once, and does nothing for a child who doesn't hold it.
 - A mistaken tutor soon undoes a half-learned method, but can't mislead a child who has mastered the skill.
-- A tutor passes on only the skill that's set, and no further than the tutor has got, so one who doesn't know it wastes the pupils' afternoon.
+- A tutor who doesn't know the skill wastes the pupils' afternoon. Pupils get what the tutor believed at noon.
 - A tutor has one group, gives up their own exercise, and grows surer of what they explain. Appointed tutors are never tutored, and work alone when they have no pupils.
 - Those who are called to the bench but away are left out, and take no seat. Unused hours are lost.
 - Ben, Elsie, Hugh, Kit and Otto are quiet: their faces show nothing in a lesson, and they never doodle. The others doodle when they were already sure of the exercise, rightly or wrongly.
