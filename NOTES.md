@@ -28,4 +28,5 @@
 - Ben, Elsie, Hugh, Kit and Otto are quiet: their faces show nothing in a lesson, and they never doodle. The others doodle when they were already sure of the exercise, rightly or wrongly.
 - The register holds each child's last quiz, and mastery of a skill fills in its foundations.
 - The spring report traces a mistake that's still believed to where the child last picked it up. If one lesson wears it away and breeds it again, that's the lesson.
+- In an order, capitals don't matter, and words are parted by commas or any kind of space.
 - The end of input ends the game, as `quit` does, with no examination.

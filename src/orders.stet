@@ -80,9 +80,19 @@ fn read_who(words: [Str], seating: Seating) -> List<Child> {
   Child.all.filter(child => called.has(child.name) or called.has(seating.group_of(child).name))
 }
 
+// Words are parted by commas and by any blank character, such as a pasted no-break space.
+fn with_plain_spaces(line: Str) -> Text {
+  var spaced = ""
+  for character in line.chars {
+    spaced.push_char(if character == ',' or "{character}".is_blank() { ' ' } else { character })
+  }
+
+  spaced
+}
+
 // Returns none for a blank line.
 pub fn parse(line: Str, seating: Seating) -> Order? {
-  tidied = line.lower_ascii().replace(",", " ")
+  tidied = with_plain_spaces(line.lower_ascii())
   words = tidied.words().list()
   verb = read_verb(try words.first())
   last = words.size - 1

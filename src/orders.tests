@@ -21,6 +21,12 @@ test "short words, capitals, commas and repeats" {
   expect typed("n") == :next
 }
 
+test "a no-break or zero-width space is a space like any other" {
+  space = each("\u{a0}", "\u{200b}", "\u{3000}")
+  expect typed(" {space}") is none
+  expect typed("teach{space}ada add{space}") == :teach([:ada], :add)
+}
+
 test "every name can be typed" {
   for flaw in Flaw.all { expect read_flaw(flaw.word()) == flaw }
   for skill in Skill.all { expect read_skill(skill.name) == skill }
