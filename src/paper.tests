@@ -34,3 +34,13 @@ test "two flaws that cancel out aren't taken for mastery" {
   expect script.slates.size == 3 and not script.slates.any(slate => slate.is_wrong())
   expect script.mark == :nearly
 }
+
+test "a child who can't count isn't nearly there in place value by a wrong rule" {
+  var child = Mind()
+  child.misunderstand(:teen_flip)
+  child.practice(:place, 60)
+  problems: List<Problem> = [:write_in_figures(305), :write_in_figures(742), :write_in_figures(314)]
+  script = Paper { skill: :place, problems }.sit(child)
+  expect script.slates.size == 2 and not script.slates.any(slate => slate.is_wrong())
+  expect script.mark == :shaky
+}
