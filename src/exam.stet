@@ -13,12 +13,10 @@ pub data Outcome {
   flaws_left: List<Flaw>,
 }
 
-// The child passes in just the skills that they've mastered, and the rest of the line is their own.
+// Each mark is true of the child, and the rest of the line is their own.
 pub spec fn Outcome.is_true_of(self, autumn: Mind, spring: Pupil) -> Bool {
   @marks.size == Skill.all.size
-    and (every skill: Skill {
-      (@marks[Int(skill)] == :mastered) == spring.mind.has_mastered(skill)
-    })
+    and (every skill: Skill { @marks[Int(skill)].is_true_of(spring.mind, skill) })
     and @mastered_in_autumn == Skill.all.count(skill => autumn.has_mastered(skill))
     and @mistakes == spring.mistakes
     and every flaw: Flaw { @flaws_left.has(flaw) == spring.mind.holds(flaw) }
@@ -26,9 +24,7 @@ pub spec fn Outcome.is_true_of(self, autumn: Mind, spring: Pupil) -> Bool {
 
 pub fn examine(child: Child, autumn: Mind, spring: Pupil, papers: [Paper]) -> Outcome {
   claim result.marks.size == papers.size
-  claim every at, paper in papers {
-    (result.marks[at] == :mastered) == spring.mind.has_mastered(paper.skill)
-  }
+  claim every at, paper in papers { result.marks[at].is_true_of(spring.mind, paper.skill) }
 
   Outcome {
     child,

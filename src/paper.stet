@@ -16,6 +16,14 @@ pub table Mark | symbol: Str | meaning: Str {
   mastered     | "#"         | "mastered"
 }
 
+// What a mark tells the teacher is so. Only a right method on firm foundations is nearly there.
+pub spec fn Mark.is_true_of(self, child: Mind, skill: Skill) -> Bool {
+  method = child.belief(skill).method
+  (self == :mastered) == child.has_mastered(skill)
+    and (self == :not_begun) == (method == :unknown)
+    and if self == :nearly { method == :sound and child.is_ready_for(skill) }
+}
+
 pub type Paper { pub readonly skill: Skill, problems: List<Problem> }
   claim every problem in @problems { problem.skill() == @skill }
 
@@ -56,13 +64,11 @@ table problems_reached(firmness: Firmness) -> Size {
 }
 
 pub fn Paper.sit(self, child: Mind) -> Script {
-  claim (result.mark == :mastered) == child.has_mastered(@skill)
+  claim result.mark.is_true_of(child, @skill)
   claim every slate in result.slates { slate.is_work_of(child, @skill) }
 
-  // Without its foundations, a right method gets no further than shaky.
-  claim if child.belief(@skill).method == :sound and not child.is_ready_for(@skill) {
-    result.mark is :shaky | :mistaken
-  }
+  // Without its foundations, no method gets further than shaky.
+  claim if not child.is_ready_for(@skill) { result.mark is :not_begun | :mistaken | :shaky }
 
   belief = child.belief(@skill)
   slates =

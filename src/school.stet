@@ -164,14 +164,15 @@ pub fn School.quiz(edit self, called: [Child], skill: Skill) -> List<(Child, Scr
   claim if fails { identical(self, old self) } else { @hours_left == old @hours_left - 1 }
   claim @pupils == old @pupils
 
-  // Everyone on the bench hands in a script, and it's their own work.
+  // Everyone on the bench hands in a script, and it's their own work, truly marked.
   claim if succeeds {
     result.map(((child, _)) => child) == (old self).bench(called)
   }
 
   claim if succeeds {
     every (child, script) in result {
-      every slate in script.slates { slate.is_work_of(@pupil(child).mind, skill) }
+      script.mark.is_true_of(@pupil(child).mind, skill)
+        and every slate in script.slates { slate.is_work_of(@pupil(child).mind, skill) }
     }
   }
 
