@@ -17,9 +17,10 @@
 ## Other rules that a player would notice
 - A child is up to standard on passing as many papers as their age less three, in any skills.
 - Smaller classes learn faster, from the teacher or a tutor, and each child has a hidden pace. Those who are away, or who won't heed the tutor, don't count toward a class.
-- Without its foundations, a right method gets no further than "shaky", and lessons in it often breed a mistake. A first lesson sometimes does so anyway, and so does working alone while unsure.
+- Without its foundations, a skill is marked no better than "shaky", and lessons in it often breed a mistake. A first lesson sometimes does so anyway, and so does working alone while unsure.
 - A mistake in a foundation also shows in later work that uses the same step. Some problems don't bring a mistake out.
 - A child with no method leaves the sum unanswered, and an unsure one finishes fewer sums in a quiz.
+- A child with a wrong method who happens to get their sums right is marked "shaky", however many they finish.
 - A lesson or a sound tutor wears a mistake down slowly. A correction cures it at once, and does nothing for a child who doesn't hold it.
 - A mistaken tutor soon undoes a half-learned method, but can't mislead a child who has mastered the skill.
 - A tutor who doesn't know the skill wastes the pupils' afternoon. Pupils get what the tutor believed at noon.

@@ -80,7 +80,8 @@ pub fn Paper.sit(self, child: Mind) -> Script {
   } else if child.has_mastered(@skill) {
     // Three right answers wouldn't show this, since two flaws can cancel each other out.
     :mastered
-  } else if slates.size > 1 {
+  } else if slates.size > 1 and belief.method == :sound {
+    // A wrong method can be lucky in the sums that it reaches, but it never leads to mastery.
     :nearly
   } else {
     :shaky

@@ -32,7 +32,7 @@ test "two flaws that cancel out aren't taken for mastery" {
   child.practice(:add, 100)
   script = Paper { skill: :add, problems: [:add(8, 5), :add(9, 4), :add(7, 6)] }.sit(child)
   expect script.slates.size == 3 and not script.slates.any(slate => slate.is_wrong())
-  expect script.mark == :nearly
+  expect script.mark == :shaky
 }
 
 test "a child who can't count isn't nearly there in place value by a wrong rule" {
