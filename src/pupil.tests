@@ -114,19 +114,15 @@ test "some children are slower than the average, and some quicker" {
   expect paces.any(pace => pace < 100) and paces.any(pace => pace > 100)
 }
 
-test "a mistake that one lesson wears away and breeds again is put down to the lesson" {
-  var rng = random.new(1), relapses = 0
+test "a lesson doesn't drive in a mistake that the child came with, or take the blame for it" {
+  var rng = random.new(1), misled = average(Mind())
+  misled.work_with_tutor(:otto, sure_of(:standstill), :subtract, 7)
   for _ in 0..100 {
-    var pupil = average(Mind())
-    pupil.go_wrong(:standstill, :brought)
+    var pupil = copy misled
     _ = pupil.attend_lesson(:subtract, 1, edit rng)
-    if pupil.mind.holds(:standstill) {
-      expect pupil.mistakes.map(mistake => mistake.origin) == [:brought, :muddled]
-      relapses += 1
-    }
+    expect pupil.mistakes.filter(mistake => mistake.flaw == :standstill) == misled.mistakes
+    expect not pupil.mind.holds(:standstill)
   }
-
-  expect relapses > 0
 }
 
 test "a caught mistake is traced to its tutor, once" {
