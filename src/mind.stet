@@ -84,6 +84,12 @@ fn Mind.watch(edit self, skill: Skill, shown: Belief, effort: Firmness) {
   }
 }
 
+// A child who had a wrong method is less sure of it, or has given it up.
+pub spec fn is_worn_down(skill: Skill, before: Mind, after: Mind) -> Bool {
+  own = before.belief(skill)
+  if own.method is :flawed(_) { not own.is_within(after.belief(skill)) }
+}
+
 pub fn Mind.learn_from_teacher(edit self, skill: Skill, effort: Firmness) {
   claim changes_only(skill, old self, self)
   claim every flaw: Flaw {

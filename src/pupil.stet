@@ -2,7 +2,7 @@
 import random { Rng }
 import ./mind {
   Firmness, Mind, changes_only, is_corrected, is_driven_in, is_limited_by_tutor, is_passed_on,
-  keeps_mastery, mastery,
+  is_worn_down, keeps_mastery, mastery,
 }
 import ./roster { Child }
 import ./skills { Flaw, Skill }
@@ -111,10 +111,8 @@ fn Pupil.reaction(self, skill: Skill) -> Reaction {
 // A child who lacks the foundations takes in half as much, and often fills the gap with a guess.
 pub fn Pupil.attend_lesson(edit self, skill: Skill, class_size: Int, edit rng: Rng) -> Reaction {
   claim changes_only(skill, old @mind, @mind)
-
-  // No tutor is blamed for a lesson. One lesson can wear a mistake away and breed it again, so what
-  // goes on record here isn't always new to the child.
-  claim every mistake in @mistakes { (old @mistakes).has(mistake) or mistake.origin == :muddled }
+  claim is_worn_down(skill, old @mind, @mind)
+  claim is_blamed_on(:muddled, old self, self)
 
   reaction = @reaction(skill)
   is_new = @mind.belief(skill).method == :unknown

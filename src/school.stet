@@ -80,7 +80,12 @@ pub fn School.record(self, child: Child) -> Record { @register[Int(child)] }
 
 pub fn School.is_away(self, child: Child) -> Bool { @almanac.is_away(child, @day) }
 
-pub fn School.present(self) -> List<Child> { Child.all.filter(child => not @is_away(child)) }
+pub fn School.present(self) -> List<Child> {
+  claim every child: Child { result.has(child) == not @is_away(child) }
+  claim result.all_distinct(child => child)
+
+  Child.all.filter(child => not @is_away(child))
+}
 
 spec fn School.bench(self, called: [Child]) -> [Child] {
   Child.all.filter(child => not @is_away(child)).filter(child => called.has(child))
@@ -93,7 +98,10 @@ spec fn School.can_call_up(self, called: [Child]) -> Bool {
 // Spends an hour, and returns those who come to the bench for it, each once.
 fn School.call_up(edit self, called: [Child]) -> List<Child> {
   claim succeeds == (old self).can_call_up(called)
-  claim if succeeds { result == (old self).bench(called) }
+  claim if succeeds {
+    result == (old self).bench(called) and result.all_distinct(child => child)
+  }
+
   claim if succeeds {
     every child: Child {
       result.has(child) == (called.has(child) and not @is_away(child))
@@ -118,9 +126,19 @@ pub fn School.teach(edit self, called: [Child], skill: Skill) -> List<(Child, Re
       and changes_only(skill, (old self).pupil(child).mind, @pupil(child).mind)
   }
 
+  // It's blamed for just the mistakes that children leave with and didn't come with.
+  claim every child: Child {
+    is_blamed_on(:muddled, (old self).pupil(child), @pupil(child))
+  }
+
   bench = @call_up(called)
   var reactions = List<(Child, Reaction)>()
-  for child in bench {
+  for at, child in bench {
+    invariant every other: Child {
+      is_blamed_on(:muddled, (old self).pupil(other), @pupil(other))
+        and (bench[..at].has(other) or @pupil(other) == (old self).pupil(other))
+    }
+
     reaction = @pupils[Int(child)].attend_lesson(skill, bench.size, edit @rng)
     reactions.push((child, if child.is_quiet { :nods } else { reaction }))
   }
