@@ -21,13 +21,13 @@
 - A mistake in a foundation also shows in later work that uses the same step. Some problems don't bring a mistake out.
 - A child with no method leaves the sum unanswered, and an unsure one finishes fewer sums in a quiz.
 - A child with a wrong method who happens to get their sums right is marked "shaky", however many they finish.
-- A lesson or a sound tutor wears a mistake down slowly. A correction cures it at once, and does nothing for a child who doesn't hold it.
+- A lesson or a sound tutor wears a mistake down slowly. The lesson that wears one away can breed another, but never the same one. A correction cures it at once, and does nothing for a child who doesn't hold it.
 - A mistaken tutor soon undoes a half-learned method, but can't mislead a child who has mastered the skill.
 - A tutor who doesn't know the skill wastes the pupils' afternoon. Pupils get what the tutor believed at noon.
 - A tutor has one group, gives up their own exercise, and grows surer of what they explain. Appointed tutors are never tutored, and work alone when they have no pupils.
 - Those who are called to the bench but away are left out, and take no seat. Unused hours are lost.
 - Ben, Elsie, Hugh, Kit and Otto are quiet: their faces show nothing in a lesson, and they never doodle. The others doodle when they were already sure of the exercise, rightly or wrongly.
 - The register holds each child's last quiz, and mastery of a skill fills in its foundations.
-- The spring report traces a mistake that's still believed to where the child last picked it up. If one lesson wears it away and breeds it again, that's the lesson.
+- The spring report traces a mistake that's still believed to where the child last picked it up.
 - In an order, capitals don't matter, and words are parted by commas or any kind of space.
 - The end of input ends the game, as `quit` does, with no examination.

@@ -115,12 +115,17 @@ pub fn Pupil.attend_lesson(edit self, skill: Skill, class_size: Int, edit rng: R
   claim is_blamed_on(:muddled, old self, self)
 
   reaction = @reaction(skill)
-  is_new = @mind.belief(skill).method == :unknown
+  came_with = @mind.belief(skill).method
   effort = @paced(lesson_effort(class_size))
   @mind.learn_from_teacher(skill, if reaction == :lost { effort / 2 } else { effort })
 
-  risk = if reaction == :lost { 0.4 } else if is_new { 0.1 } else { 0.0 }
-  if rng.chance(risk) { @go_wrong(any_flaw(skill, edit rng), :muddled) }
+  risk = if reaction == :lost { 0.4 } else if came_with == :unknown { 0.1 } else { 0.0 }
+  if rng.chance(risk) {
+    // A child doesn't fall back on the mistake that this very lesson has worn away.
+    guess = any_flaw(skill, edit rng)
+    if came_with != :flawed(guess) { @go_wrong(guess, :muddled) }
+  }
+
   reaction
 }
 
