@@ -21,6 +21,11 @@ test "short words, capitals, commas and repeats" {
   expect typed("n") == :next
 }
 
+test "'none' can be cut short, though its initial is Nell's" {
+  expect typed("tutor wrens no") == :tutor(:wrens, none)
+  expect typed("tutor wrens n") == :tutor(:wrens, :nell)
+}
+
 test "a no-break or zero-width space is a space like any other" {
   space = each("\u{a0}", "\u{200b}", "\u{3000}")
   expect typed(" {space}") is none
