@@ -39,6 +39,46 @@ test "every name can be typed" {
   for child in Child.all { expect read_who([child.name[..1]], Seating()) == [child] }
 }
 
+// Every word that the game knows, in each place where it can stand.
+fn full_orders() -> List<Text> {
+  var lines: List<Text> = [
+    "room", "register", "almanac", "help", "next", "quit", "tutor wrens none",
+  ]
+  for who in child_names + group_names {
+    lines += ["teach {who} add", "quiz {who} add", "correct {who} twins"]
+    lines += ["group wrens {who}", "slates {who}"]
+  }
+
+  for group in group_names {
+    lines += ["group {group} ada", "set {group} add", "tutor {group} otto"]
+  }
+
+  for skill in Skill.all {
+    for start in ["teach ada", "quiz ada", "set wrens", "book"] {
+      lines.push("{start} {skill.name}")
+    }
+  }
+
+  lines
+    + child_names.map(child => "tutor wrens {child}")
+    + Flaw.all.map(flaw => "correct ada {flaw.word()}")
+}
+
+test "any word that's cut to two letters or more means the same, or the game asks which it is" {
+  for line in full_orders() {
+    for word in line.words() {
+      for size in 2..word.size {
+        order = typed(line.replace(word, word[..size])) catch misread {
+          expect misread.message.contains(" could be ") and misread.message.contains(word)
+          continue
+        }
+
+        expect order == typed(line)
+      }
+    }
+  }
+}
+
 test "a line that isn't understood says why" {
   expect complaint("q") == "'q' could be quiz or quit."
   expect complaint("cane otto") == "There's no order called 'cane'. Try 'help'."
