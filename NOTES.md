@@ -29,5 +29,5 @@
 - Ben, Elsie, Hugh, Kit and Otto are quiet: their faces show nothing in a lesson, and they never doodle. The others doodle when they were already sure of the exercise, rightly or wrongly.
 - The register holds each child's last quiz, and mastery of a skill fills in its foundations.
 - The spring report traces a mistake that's still believed to where the child last picked it up.
-- In an order, capitals don't matter, and words are parted by commas or any kind of space.
+- In an order, capitals don't matter, and words are parted by commas or any kind of space. As a tutor, `n` is Nell and `no` is none.
 - The end of input ends the game, as `quit` does, with no examination.

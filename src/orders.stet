@@ -69,6 +69,11 @@ const group_names: List<Text> = Group.all.map(group => "{group.name}")
 fn read_child(word: Str) -> Child { Child.all[look_up(word, child_names, "child", "room")] }
 fn read_group(word: Str) -> Group { Group.all[look_up(word, group_names, "group", "room")] }
 
+// "none" needs two letters, since its initial is Nell's.
+fn read_tutor(word: Str) -> Child? {
+  if word.size > 1 and "none".starts_with(word) { none } else { read_child(word) }
+}
+
 // Any mix of children and groups. Each child comes out once, youngest first.
 fn read_who(words: [Str], seating: Seating) -> List<Child> {
   names = child_names + group_names
@@ -102,8 +107,7 @@ pub fn parse(line: Str, seating: Seating) -> Order? {
     (:correct, 2..) => :correct(read_who(words[1..last], seating), read_flaw(words[last]))
     (:group, 2..) => :group(read_group(words[1]), read_who(words[2..], seating))
     (:set, 2) => :set(read_group(words[1]), read_skill(words[2]))
-    (:tutor, 2) if words[2] == "none" => :tutor(read_group(words[1]), none)
-    (:tutor, 2) => :tutor(read_group(words[1]), read_child(words[2]))
+    (:tutor, 2) => :tutor(read_group(words[1]), read_tutor(words[2]))
     (:room, 0) => :room
     (:slates, 0) => :slates(Child.all)
     (:slates, _) => :slates(read_who(words[1..], seating))
