@@ -51,12 +51,15 @@ spec fn Mistake.is_new(self, before: Mind, after: Mind, origin: Origin) -> Bool 
   @origin == origin and after.holds(@flaw) and not before.holds(@flaw)
 }
 
-// The record has gained just the flaws that the child picked up, each put down to this origin.
+// The record is as it was, followed by just the flaws that the child picked up, each put down to
+// this origin.
 pub spec fn is_blamed_on(origin: Origin, before: Pupil, after: Pupil) -> Bool {
-  every mistake: Mistake {
-    after.mistakes.has(mistake)
-      == (before.mistakes.has(mistake) or mistake.is_new(before.mind, after.mind, origin))
-  }
+  kept = before.mistakes.size
+  kept <= after.mistakes.size
+    and after.mistakes[..kept] == before.mistakes
+    and every mistake: Mistake {
+      after.mistakes[kept..].has(mistake) == mistake.is_new(before.mind, after.mind, origin)
+    }
 }
 
 fn any_flaw(skill: Skill, edit rng: Rng) -> Flaw {
@@ -67,6 +70,8 @@ fn any_flaw(skill: Skill, edit rng: Rng) -> Flaw {
 
 // The last teacher got through about a skill a year, and the latest ones didn't always take.
 pub fn Pupil.new(child: Child, edit rng: Rng) -> Pupil {
+  claim every mistake in result.mistakes { mistake.origin == :brought }
+
   var pupil = Pupil { mind: Mind(), quickness: rng.between(80, 120) }
   taught = Skill.all[..child.age - 6]
   if rng.chance(0.6) and rng.choice(taught.last_items(3)) is some(skill) {
@@ -118,6 +123,9 @@ pub fn Pupil.attend_lesson(edit self, skill: Skill, class_size: Int, edit rng: R
   came_with = @mind.belief(skill).method
   effort = @paced(lesson_effort(class_size))
   @mind.learn_from_teacher(skill, if reaction == :lost { effort / 2 } else { effort })
+  prove every flaw: Flaw {
+    came_with == :flawed(flaw) or @mind.holds(flaw) == (old @mind).holds(flaw)
+  }
 
   risk = if reaction == :lost { 0.4 } else if came_with == :unknown { 0.1 } else { 0.0 }
   if rng.chance(risk) {

@@ -67,6 +67,11 @@ pub fn School.new(seed: Int) -> School {
   claim result.day == 1 and result.hours_left == 3
   claim every child: Child { result.autumn_minds[Int(child)] == result.pupil(child).mind }
 
+  // Nobody in the school is blamed for what the children arrive with.
+  claim every child: Child {
+    every mistake in result.pupil(child).mistakes { mistake.origin == :brought }
+  }
+
   var rng = random.new(seed)
   almanac = Almanac(edit rng)
   pupils = Child.all.map(child => Pupil(child, edit rng))
@@ -159,6 +164,9 @@ pub fn School.correct(edit self, called: [Child], flaw: Flaw) -> List<(Child, Bo
       @pupil(child) == (old self).pupil(child)
     }
   }
+
+  // A mistake that's cured stays on record, so the spring report still says who handed it down.
+  claim every child: Child { @pupil(child).mistakes == (old self).pupil(child).mistakes }
 
   bench = @call_up(called)
   var outcomes = List<(Child, Bool)>()
