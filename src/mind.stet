@@ -69,6 +69,19 @@ fn Mind.believe(edit self, skill: Skill, method: Method, firmness: Size) {
   @beliefs[Int(skill)] = Belief { method, firmness: min(firmness, limit) }
 }
 
+// A child who shares the way that's shown is no less sure of it, and surer if there's room to be.
+// Any other takes it up, or is less sure of their own, unless they've mastered the skill.
+pub spec fn is_drawn_toward(shown: Belief, skill: Skill, before: Mind, after: Mind) -> Bool {
+  (own, learned) = (before.belief(skill), after.belief(skill))
+  if shown.method == :unknown or before.has_mastered(skill) {
+    learned == own
+  } else if own.method == shown.method {
+    if own.firmness < shown.firmness { is_driven_in(skill, before, after) } else { learned == own }
+  } else {
+    learned.method == shown.method or (learned.is_within(own) and learned != own)
+  }
+}
+
 // Somebody shows the child their own way. A different way that the child already has must be worn
 // down first, and a wrong way, being the easier one, is quick to catch and slow to shift. Nobody
 // can make a child surer than they are themselves.
@@ -84,10 +97,11 @@ fn Mind.watch(edit self, skill: Skill, shown: Belief, effort: Firmness) {
   }
 }
 
-// A child who had a wrong method is less sure of it, or has given it up.
-pub spec fn is_worn_down(skill: Skill, before: Mind, after: Mind) -> Bool {
-  own = before.belief(skill)
-  if own.method is :flawed(_) { not own.is_within(after.belief(skill)) }
+// The child is drawn toward the right method, or else has a wrong one that they didn't come with.
+pub spec fn is_taught(skill: Skill, before: Mind, after: Mind) -> Bool {
+  method = after.belief(skill).method
+  is_drawn_toward(Belief { method: :sound, firmness: mastery }, skill, before, after)
+    or (method is :flawed(_) and method != before.belief(skill).method)
 }
 
 pub fn Mind.learn_from_teacher(edit self, skill: Skill, effort: Firmness) {

@@ -1,8 +1,8 @@
 // How a child fares in a lesson, with a tutor or alone. The game's luck and pace are all here.
 import random { Rng }
 import ./mind {
-  Firmness, Mind, changes_only, is_corrected, is_driven_in, is_limited_by_tutor, is_passed_on,
-  is_worn_down, keeps_mastery, mastery,
+  Firmness, Mind, changes_only, is_corrected, is_drawn_toward, is_driven_in, is_limited_by_tutor,
+  is_passed_on, is_taught, keeps_mastery, mastery,
 }
 import ./roster { Child }
 import ./skills { Flaw, Skill }
@@ -116,7 +116,7 @@ fn Pupil.reaction(self, skill: Skill) -> Reaction {
 // A child who lacks the foundations takes in half as much, and often fills the gap with a guess.
 pub fn Pupil.attend_lesson(edit self, skill: Skill, class_size: Int, edit rng: Rng) -> Reaction {
   claim changes_only(skill, old @mind, @mind)
-  claim is_worn_down(skill, old @mind, @mind)
+  claim is_taught(skill, old @mind, @mind)
   claim is_blamed_on(:muddled, old self, self)
 
   reaction = @reaction(skill)
@@ -156,6 +156,7 @@ pub fn Pupil.work_with_tutor(
 ) {
   claim is_passed_on(old @mind, @mind, beliefs)
   claim is_limited_by_tutor(skill, old @mind, @mind, beliefs)
+  claim is_drawn_toward(beliefs.belief(skill), skill, old @mind, @mind)
   claim is_blamed_on(:caught(tutor), old self, self)
 
   before = @mind

@@ -4,8 +4,8 @@ import random { Rng }
 import ./almanac { Almanac, Day, last_day }
 import ./exam { Outcome, examine }
 import ./mind {
-  Mind, changes_only, is_corrected, is_driven_in, is_limited_by_tutor, is_passed_on, keeps_mastery,
-  mastery,
+  Mind, changes_only, is_corrected, is_drawn_toward, is_driven_in, is_limited_by_tutor,
+  is_passed_on, is_taught, keeps_mastery, mastery,
 }
 import ./paper { Paper, Script }
 import ./problems { draw }
@@ -131,6 +131,13 @@ pub fn School.teach(edit self, called: [Child], skill: Skill) -> List<(Child, Re
       and changes_only(skill, (old self).pupil(child).mind, @pupil(child).mind)
   }
 
+  // It does teach each of them who is there.
+  claim every child: Child {
+    if succeeds and called.has(child) and not @is_away(child) {
+      is_taught(skill, (old self).pupil(child).mind, @pupil(child).mind)
+    }
+  }
+
   // It's blamed for just the mistakes that children leave with and didn't come with.
   claim every child: Child {
     is_blamed_on(:muddled, (old self).pupil(child), @pupil(child))
@@ -141,7 +148,11 @@ pub fn School.teach(edit self, called: [Child], skill: Skill) -> List<(Child, Re
   for at, child in bench {
     invariant every other: Child {
       is_blamed_on(:muddled, (old self).pupil(other), @pupil(other))
-        and (bench[..at].has(other) or @pupil(other) == (old self).pupil(other))
+        and if bench[..at].has(other) {
+          is_taught(skill, (old self).pupil(other).mind, @pupil(other).mind)
+        } else {
+          @pupil(other) == (old self).pupil(other)
+        }
     }
 
     reaction = @pupils[Int(child)].attend_lesson(skill, bench.size, edit @rng)
@@ -230,10 +241,11 @@ spec fn School.may_leave(self, child: Child, activity: Activity, after: Pupil) -
       changes_only(skill, before.mind, after.mind) and is_blamed_on(:invented, before, after)
     :tutoring(skill) =>
       is_driven_in(skill, before.mind, after.mind) and after.mistakes == before.mistakes
-    // Tutors pass on only what they themselves believe, in the skill that's set, and make nobody
-    // surer of it than they are.
+    // Tutors pass on what they themselves believe and nothing else, in the skill that's set, and
+    // make nobody surer of it than they are.
     :tutored(skill, tutor) => is_passed_on(before.mind, after.mind, @pupil(tutor).mind)
       and is_limited_by_tutor(skill, before.mind, after.mind, @pupil(tutor).mind)
+      and is_drawn_toward(@pupil(tutor).mind.belief(skill), skill, before.mind, after.mind)
       and is_blamed_on(:caught(tutor), before, after)
   }
 }

@@ -81,6 +81,12 @@ pub fn Seating.activity(self, child: Child, present: [Child]) -> Activity {
   claim if result is :alone(skill) | :tutored(skill, _) { skill == @exercise(@group_of(child)) }
   claim if result is :tutored(_, tutor) { @tutor(@group_of(child)) == tutor }
 
+  // Whoever is younger than their table's tutor is tutored, unless they're a tutor too.
+  claim if @tutor(@group_of(child)) is some(tutor) and present.has(tutor) and present.has(child) {
+    (result is :tutored(_, _))
+      == (child.age < tutor.age and every other: Group { @tutor(other) != child })
+  }
+
   if not present.has(child) { return :away }
   if @tutored_by(child) is some(charge) and not @pupils_of(child, present).is_empty() {
     return :tutoring(@exercise(charge))
