@@ -65,6 +65,7 @@ table problems_reached(firmness: Firmness) -> Size {
 
 pub fn Paper.sit(self, child: Mind) -> Script {
   claim result.mark.is_true_of(child, @skill)
+  claim (result.mark == :mistaken) == result.slates.any(slate => slate.is_wrong())
   claim every slate in result.slates { slate.is_work_of(child, @skill) }
 
   // Without its foundations, no method gets further than shaky.

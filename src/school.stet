@@ -213,6 +213,11 @@ pub fn School.quiz(edit self, called: [Child], skill: Skill) -> List<(Child, Scr
     }
   }
 
+  // Each mark goes in the register.
+  claim if succeeds {
+    every (child, script) in result { @record(child).mark(skill) == script.mark }
+  }
+
   bench = @call_up(called)
   paper = Paper(skill, edit @rng)
   var scripts = List<(Child, Script)>()
