@@ -22,6 +22,23 @@ test "looking around doesn't change the year" {
   }
 }
 
+test "slates and book show what was asked for" {
+  var game = Game(1)
+  _ = game.hear("next")
+  expect game.respond("slates kit plovers") == desk.slates([:kit, :milo, :nell, :otto], game.school)
+  expect game.respond("book") == desk.contents()
+  for skill in Skill.all { expect game.respond("book {skill.name}") == desk.page(skill) }
+}
+
+test "group moves everyone who is named, and nobody else" (children: List<Child>, group: Group) {
+  var game = Game(1)
+  _ = game.hear("group {group.name} {children.map(child => child.name).join(" ")}")
+  for child in Child.all {
+    seat = if children.has(child) { group } else { Seating().group_of(child) }
+    expect game.seating.group_of(child) == seat
+  }
+}
+
 test "the afternoon follows the standing orders" {
   var game = Game(1)
   for line in ["group terns ada", "set terns count", "tutor wrens otto"] { _ = game.hear(line) }

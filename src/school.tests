@@ -92,6 +92,13 @@ test "a quiet child nods even when lost" {
   expect school.teach([:ada, :ben], :divide) == [(:ada, :lost), (:ben, :nods)]
 }
 
+test "five children are quiet" {
+  var school = School(1)
+  child = each(Child.all)
+  nods = school.teach([child], :count) == [(child, :nods)]
+  expect nods == (child is :ben | :elsie | :hugh | :kit | :otto)
+}
+
 test "a quiz goes in the register" {
   var school = School(1)
   expect school.record(:otto).mark(:count) is none
