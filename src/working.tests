@@ -150,3 +150,23 @@ test "any mix of flaws gives a number that a child could write" {
     }
   }
 }
+
+// Every way to hold at most one flaw in this skill, and in each that leads to it.
+fn mixes_under(skill: Skill) -> List<List<Flaw>> {
+  var mixes: List<List<Flaw>> = [[]]
+  for early in Skill.all.filter(one => leads_to(one, skill)) {
+    mixes += mixes.flat_map(mix => early.flaws().map(flaw => mix + [flaw]))
+  }
+
+  mixes
+}
+
+// These are the sums where one flaw's wrong figure feeds another step's precondition.
+test "no mix of flaws stops a sum in columns, or takes it off the slate" {
+  skill = each(Skill.carry, Skill.borrow, Skill.multiply)
+  var rng = random.new(1)
+  drawn = Set.of(List.filled_by(50_000, _ => draw(skill, edit rng)))
+  for flaws in mixes_under(skill) {
+    for problem in drawn { expect work(problem, flaws).answer is :whole(0..=9999) }
+  }
+}
