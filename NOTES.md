@@ -3,6 +3,9 @@
 ## Open questions
 - Should a year be saved between runs? The spec doesn't ask for it, so the program touches no files, and a year is short enough for one sitting.
 - Should children forget? The spec says only that absences leave gaps. Here a gap is what a child missed while the others went on, and a mastered skill is never lost.
+- Should a mistake in a foundation show in all the work that rests on it? The spec says only where wrong answers come from. Here a child who leaves out 11 in counting up still says it in counting back, and one who makes 3 x 4 = 8 still gets 1/3 + 1/4 = 7/12. They just stay shaky. Carrying each mistake through would give more clues, and would need a rule for each, such as how to divide by a wrong table.
+- Should a quiz or the examination always expose a mistake? Here an unsure child may not reach the sum that would show it, and two mistakes can cancel out, so the child is marked "shaky". Setting each child's telling sum first would make quizzes surer, and the game easier.
+- Should each mistake leave a slate of its own? Here ten-fingers and lost-carry both give 47 + 38 = 75 with no jottings, so a fair diagnosis can waste an hour. A quiz in adding tells them apart. The slate could show the counting instead.
 
 ## Rules that must always hold
 1. A child can't master a skill without its foundations.
@@ -12,13 +15,13 @@
 5. The teacher has three hours a day, and an order that's refused costs nothing.
 6. The register and the examination never credit a child with a skill that the child hasn't mastered.
 7. A mastered skill is never lost.
-8. The spring report blames a tutor only for a mistake that the child caught from that tutor.
+8. The spring report blames a tutor or a lesson only for a mistake that the child picked up there.
 
 ## Other rules that a player would notice
 - A child is up to standard on passing as many papers as their age less three, in any skills.
 - Smaller classes learn faster, from the teacher or a tutor, and each child has a hidden pace. Those who are away, or who won't heed the tutor, don't count toward a class.
 - Without its foundations, a skill is marked no better than "shaky", and lessons in it often breed a mistake. A first lesson sometimes does so anyway, and so does working alone while unsure.
-- A mistake in a foundation also shows in later work that uses the same step. Some problems don't bring a mistake out.
+- A mistake in a foundation can also show in adding, carrying, borrowing and multiplying, but in no other skill. Some problems don't bring a mistake out.
 - A child with no method leaves the sum unanswered, and an unsure one finishes fewer sums in a quiz.
 - A child with a wrong method who happens to get their sums right is marked "shaky", however many they finish.
 - A lesson or a sound tutor wears a mistake down slowly. The lesson that wears one away can breed another, but never the same one. A correction cures it at once, and does nothing for a child who doesn't hold it.

@@ -1,4 +1,4 @@
-// What the teacher has found out by quizzes. It can be out of date, but never too hopeful.
+// What the teacher has found out by quizzes. Any mark but "mastered" can be out of date.
 import ./mind { Mind }
 import ./paper { Mark }
 import ./skills { Skill }
