@@ -1,27 +1,34 @@
 # Notes
 
 ## Open questions
-- Should a year be saved between runs? The spec doesn't ask for it, so the program touches no files, and a year is short enough for one sitting.
-- Should children forget? The spec says only that absences leave gaps. Here a gap is what a child missed while the others went on, and a mastered skill is never lost.
-- Should a mistake in a foundation show in all the work that rests on it? The spec says only where wrong answers come from. Here a child who leaves out 11 in counting up still says it in counting back, and one who makes 3 x 4 = 8 still gets 1/3 + 1/4 = 7/12. They just stay shaky. Carrying each mistake through would give more clues, and would need a rule for each, such as how to divide by a wrong table.
-- Should a quiz or the examination always expose a mistake? Here an unsure child may not reach the sum that would show it, and two mistakes can cancel out, so the child is marked "shaky". Setting each child's telling sum first would make quizzes surer, and the game easier.
-- Should each mistake leave a slate of its own? Here ten-fingers and lost-carry both give 47 + 38 = 75 with no jottings, so a fair diagnosis can waste an hour. A quiz in adding tells them apart. The slate could show the counting instead.
+None. The owner has answered the five that stood here:
+- Each mistake leaves a slate of its own (rule 9).
+- A wrong table shows in division and fractions. No other mistake spreads further than the list below says, and counting back stays a chant of its own.
+- A quiz or the examination needn't always expose a mistake. "Shaky" is the honest mark for a child who was lucky or slow.
+- Children don't forget (rule 7).
+- A year isn't saved. Until that's asked for, the game touches no files.
 
 ## Rules that must always hold
 1. A child can't master a skill without its foundations.
-2. A wrong answer comes from applying that child's actual misunderstanding to the problem shown. Nobody makes a random slip.
+2. Everything that a child chalks, the answer and the working alike, comes from applying their own misunderstandings to the problem shown. Nobody makes a random slip.
 3. Tutors pass on only what they themselves believe, only in the skill that's set, and make a pupil no surer of it than they are.
 4. An absent pupil learns nothing that day.
 5. The teacher has three hours a day, and an order that's refused costs nothing.
 6. The register and the examination never credit a child with a skill that the child hasn't mastered.
 7. A mastered skill is never lost.
 8. The spring report blames a tutor or a lesson only for a mistake that the child picked up there.
+9. Two children who each hold just one mistake, and not the same one, never leave the same wrong slate for any sum that can be set.
+10. The same seed and orders set the same sums, and every child learns and passes the same. A change to what slates show mustn't alter a seed's year.
 
 ## Other rules that a player would notice
 - A child is up to standard on passing as many papers as their age less three, in any skills.
 - Smaller classes learn faster, from the teacher or a tutor, and each child has a hidden pace. Those who are away, or who won't heed the tutor, don't count toward a class.
 - Without its foundations, a skill is marked no better than "shaky", and lessons in it often breed a mistake. A first lesson sometimes does so anyway, and so does working alone while unsure.
-- A mistake in a foundation can also show in adding, carrying, borrowing and multiplying, but in no other skill. Some problems don't bring a mistake out.
+- Only these mistakes show outside their own skill: twins in adding and carrying, those of adding in carrying, those of taking away in borrowing, those of carrying in multiplying, and a wrong table in multiplying, division and fractions. They're marked wrong there like any other. Some problems don't bring a mistake out.
+- An answered carrying or multiplying slate, right or wrong, has a line under the answer, at the left: the ones column as the child worked it, top figure first, before anything is carried. It's there wherever the slate is drawn, but not in the glance at home time.
+- At each figure of a division, the child says the divisor's table in their own way, nine steps at most, and stops before it passes the number being divided. The count of steps is the answer's figure. What's left over is that number less the last one said, or all of it if none was said. No-leftovers throws that away, and closed-gap leaves out a figure of 0.
+- A number that's jotted in a division can have three figures. It keeps a space before it, and the line still ends under the ones.
+- For a/b + c/d, the child works b x d, a x d and c x b by their own table, with the first number counting the steps. Same-tops uses that bottom, and straight-across multiplies nothing. So tail-off shows only where 6/7 is added, since no other sum that's set takes a sixth step.
 - A child with no method leaves the sum unanswered, and an unsure one finishes fewer sums in a quiz.
 - A child with a wrong method who happens to get their sums right is marked "shaky", however many they finish.
 - A lesson or a sound tutor wears a mistake down slowly. The lesson that wears one away can breed another, but never the same one. A correction cures it at once, and does nothing for a child who doesn't hold it.
