@@ -63,30 +63,40 @@ fn figures(number: Str) -> List<Text> { number.char_list().map(figure => "{figur
 
 fn jottings_text(jottings: Jottings) -> Text {
   match jottings {
-    :nothing => ""
+    :nothing | :regrouped(_, 0) => ""
     :counted(numbers) => numbers.map(number => "{number}").join(" ")
-    :carried(carry) => in_columns(["{carry}", ""])
+    :regrouped(_, carry) => in_columns(["{carry}", ""])
     :borrowed(tens, ones) => in_columns(["{tens}", "{ones}"])
     :divided(parts) => in_columns(parts.map(part => "{part}"))
     :renamed(a, b) => "= {fraction_text(a)} + {fraction_text(b)}"
   }
 }
 
-fn column_sum(top: Int, sign: Str, bottom: Int, jottings: Str, answer: Str) -> List<Text> {
-  [
-    jottings,
+fn column_sum(top: Int, sign: Str, bottom: Int, jottings: Jottings, answer: Str) -> List<Text> {
+  var lines: List<Text> = [
+    jottings_text(jottings),
     in_columns(figures("{top}")),
     in_columns(figures(sign + "{bottom}".pad_start(2))),
     "--------".pad_start(15),
     in_columns(figures(answer)),
   ]
+
+  // Without this line, a miscounted column could pass for a mistake in carrying.
+  if jottings is :regrouped(ones_total, _) {
+    lines.push("{top % 10} {sign} {bottom % 10} = {ones_total}")
+  }
+
+  lines
 }
 
 fn chalk_lines(slate: Slate) -> List<Text> {
   answer = written_answer(slate)
-  jottings = if slate.working is some(working) { jottings_text(working.jottings) } else { "" }
+  jottings = slate.working?.jottings else Jottings.nothing
   match slate.problem {
-    :count_on(_, _) | :add(_, _) | :subtract(_, _) | :times(_, _) => [in_one_line(slate), jottings]
+    :count_on(_, _) | :add(_, _) | :subtract(_, _) | :times(_, _) => [
+      in_one_line(slate),
+      jottings_text(jottings),
+    ]
     :write_in_figures(number) => in_words(number) + [in_columns(figures(answer))]
     :add_columns(a, b) => column_sum(a, "+", b, jottings, answer)
     :subtract_columns(a, b) => column_sum(a, "-", b, jottings, answer)
@@ -95,9 +105,9 @@ fn chalk_lines(slate: Slate) -> List<Text> {
       in_columns(figures(answer)),
       "----------".pad_start(15),
       in_columns(figures("{b}){a}")),
-      jottings,
+      jottings_text(jottings),
     ]
-    :add_fractions(_, _) => [question(slate.problem), jottings, "= {answer}"]
+    :add_fractions(_, _) => [question(slate.problem), jottings_text(jottings), "= {answer}"]
   }
 }
 

@@ -1,6 +1,6 @@
 import random
 import ./mind { Mind }
-import ./minds { master_of, sure_of }
+import ./minds { master_of, sure_of, with_flaws }
 import ./problems { draw }
 import ./skills { Flaw }
 import ./slate { attempt }
@@ -63,12 +63,63 @@ test "each kind of written sum shows the problem that was worked, and the child'
     |         +  3  8        | |         x     3        | |   4  )  4  1  6        |
     |        --------        | |        --------        | |         4  1 16        |
     |         1  2  1        | |         1  8  1        | |                        |
+    | 7 + 8 = 15             | | 7 x 3 = 21             | |                        |
     +- WRONG: it's 85 -------+ +- WRONG: it's 141 ------+ +- WRONG: it's 104 ------+
     +- Davy -----------------+ +- Elsie ----------------+ +- Finn -----------------+
     | three hundred          | | 7 x 6 = 32             | | 1/2 + 2/3              |
     | and forty-two          | | 6 12 18 24 30 31 32    | | = 1/6 + 2/6            |
     |   3  0  0  4  2        | |                        | | = 3/6                  |
     +- WRONG: it's 342 ------+ +- WRONG: it's 42 -------+ +- WRONG: it's 7/6 ------+
+    """
+}
+
+// The slate of a child who has just this flaw, with the flaw's name on the frame.
+fn spoiled_by(flaw: Flaw, problem: Problem) -> (Text, Slate) {
+  (flaw.word(), attempt(with_flaws([flaw]), problem))
+}
+
+test "the ones column tells a miscount from a mistake in carrying" {
+  drawn = draw_slates([
+    spoiled_by(:ten_fingers, :add_columns(14, 17)),
+    spoiled_by(:lost_carry, :add_columns(14, 17)),
+    ("Ada", attempt(master_of(:carry), :add_columns(14, 17))),
+    spoiled_by(:tail_off, :multiply(18, 4)),
+    spoiled_by(:wrong_carry, :multiply(18, 4)),
+    ("Ada", attempt(master_of(:multiply), :multiply(18, 4))),
+  ])
+  expect drawn.join("\n") == """
+    +- ten-fingers ----------+ +- lost-carry -----------+ +- Ada ------------------+
+    |                        | |                        | |            1           |
+    |            1  4        | |            1  4        | |            1  4        |
+    |         +  1  7        | |         +  1  7        | |         +  1  7        |
+    |        --------        | |        --------        | |        --------        |
+    |            2  1        | |            2  1        | |            3  1        |
+    | 4 + 7 = 1              | | 4 + 7 = 11             | | 4 + 7 = 11             |
+    +- WRONG: it's 31 -------+ +- WRONG: it's 31 -------+ +- right ----------------+
+    +- tail-off -------------+ +- wrong-carry ----------+ +- Ada ------------------+
+    |            2           | |            2           | |            3           |
+    |            1  8        | |            1  8        | |            1  8        |
+    |         x     4        | |         x     4        | |         x     4        |
+    |        --------        | |        --------        | |        --------        |
+    |            6  3        | |            6  3        | |            7  2        |
+    | 8 x 4 = 23             | | 8 x 4 = 32             | | 8 x 4 = 32             |
+    +- WRONG: it's 72 -------+ +- WRONG: it's 72 -------+ +- right ----------------+
+    """
+}
+
+test "an unanswered slate has no line for the ones column" {
+  drawn = draw_slates([
+    ("Ada", attempt(Mind(), :add_columns(14, 17))),
+    ("Ben", attempt(Mind(), :multiply(18, 4))),
+  ])
+  expect drawn.join("\n") == """
+    +- Ada ------------------+ +- Ben ------------------+
+    |                        | |                        |
+    |            1  4        | |            1  8        |
+    |         +  1  7        | |         x     4        |
+    |        --------        | |        --------        |
+    |               ?        | |               ?        |
+    +- not tried ------------+ +- not tried ------------+
     """
 }
 

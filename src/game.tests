@@ -103,6 +103,59 @@ test "a mistake that a quiz shows can be cured by name" {
   expect game.hear("quiz milo borrow").contains("Milo   mastered")
 }
 
+fn last_reply(seed: Int, lines: [Str]) -> Text {
+  var game = Game(seed), reply = ""
+  for line in lines { reply = game.hear(line) }
+  reply
+}
+
+test "a carrying slate shows the ones column as its owner worked it" {
+  expect last_reply(27, ["next", "slates ivy"]) == """
+    +- Ivy: carry -----------+
+    |                        |
+    |            1  4        |
+    |         +  1  7        |
+    |        --------        |
+    |            2  1        |
+    | 4 + 7 = 1              |
+    +- WRONG: it's 31 -------+
+    """
+  expect last_reply(269, ["next", "slates ivy kit lena"]) == """
+    +- Ivy: carry -----------+ +- Kit: carry -----------+ +- Lena: carry ----------+
+    |                        | |            1           | |                        |
+    |            4  3        | |            2  6        | |            6  8        |
+    |         +  1  9        | |         +  1  8        | |         +  1  3        |
+    |        --------        | |        --------        | |        --------        |
+    |               ?        | |            4  4        | |            7  1        |
+    |                        | | 6 + 8 = 14             | | 8 + 3 = 11             |
+    +- not tried ------------+ +- right ----------------+ +- WRONG: it's 81 -------+
+    """
+}
+
+// Otto has one lesson in the skill, and then an afternoon at it alone.
+fn ottos_slate(seed: Int, skill: Str) -> Text {
+  last_reply(seed, [
+    "teach otto {skill}",
+    "group terns otto",
+    "set terns {skill}",
+    "next",
+    "slates otto",
+  ])
+}
+
+test "a multiplying slate shows the ones column as its owner worked it" {
+  expect ottos_slate(3, "multiply") == """
+    +- Otto: multiply -------+
+    |            2           |
+    |            1  6        |
+    |         x     5        |
+    |        --------        |
+    |            7  6        |
+    | 6 x 5 = 26             |
+    +- WRONG: it's 80 -------+
+    """
+}
+
 test "a child who is too old for the tutor is seen to work alone" {
   var game = Game(1)
   _ = game.hear("tutor robins greta")

@@ -21,3 +21,14 @@ pub fn sure_of(flaw: Flaw) -> Mind {
   child.practice(flaw.skill, mastery)
   child
 }
+
+// Holds just these flaws, and has a right method for every other skill, so no sum goes unanswered.
+pub fn with_flaws(flaws: [Flaw]) -> Mind {
+  var child = Mind()
+  for flaw in flaws { child.misunderstand(flaw) }
+  for skill in Skill.all {
+    if child.belief(skill).method == :unknown { child.learn_from_teacher(skill, mastery) }
+  }
+
+  child
+}

@@ -30,6 +30,12 @@ test "a quiz shows each mark and each mistaken slate under its owner's name" {
     """
 }
 
+test "a quiz's slates show the ones column" {
+  slate = attempt(sure_of(:lost_carry), :add_columns(14, 17))
+  lines = quiz(:carry, [(:ivy, Script { slates: [slate], mark: :mistaken })])
+  expect lines.last_items(2) == ["| 4 + 7 = 11             |", "+- WRONG: it's 31 -------+"]
+}
+
 test "a lesson puts each face to its child" {
   faces: List<(Child, Reaction)> = [
     (:ada, :lost),

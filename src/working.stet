@@ -7,7 +7,7 @@ import ./skills { Flaw, Skill }
 pub type Jottings =
   | nothing
   | counted(List<Int>)
-  | carried(Int)
+  | regrouped(ones_total: Int, carry: Int)  // what the ones column came to, and what was carried
   | borrowed(tens: Int, ones: Int)
   | divided(List<Int>)  // the number that was divided at each figure
   | renamed(Fraction, Fraction)
@@ -124,16 +124,11 @@ fn regroup(total: Int, flaws: [Flaw]) -> (Int, Int) {
   (total / 10, total % 10)
 }
 
-fn with_carry(carry: Int, tens: Int, ones: Int) -> Working {
-  Working {
-    jottings: if carry == 0 { :nothing } else { :carried(carry) },
-    answer: :whole(side_by_side(tens, ones)),
-  }
-}
-
 fn add_columns(a: TwoFigures, b: TwoFigures, flaws: [Flaw]) -> Working {
-  (carry, ones) = regroup(add(a % 10, b % 10, flaws).reached, flaws)
-  with_carry(carry, add(a / 10 + carry, b / 10, flaws).reached, ones)
+  ones_total = add(a % 10, b % 10, flaws).reached
+  (carry, ones) = regroup(ones_total, flaws)
+  tens = add(a / 10 + carry, b / 10, flaws).reached
+  Working { jottings: :regrouped(ones_total, carry), answer: :whole(side_by_side(tens, ones)) }
 }
 
 fn subtract_columns(a: TwoFigures, b: TwoFigures, flaws: [Flaw]) -> Working {
@@ -155,7 +150,8 @@ fn subtract_columns(a: TwoFigures, b: TwoFigures, flaws: [Flaw]) -> Working {
 }
 
 fn multiply(a: TwoFigures, b: Factor, flaws: [Flaw]) -> Working {
-  (carry, ones) = regroup(times(a % 10, b, flaws).reached, flaws)
+  ones_total = times(a % 10, b, flaws).reached
+  (carry, ones) = regroup(ones_total, flaws)
   tens = if flaws.has(:early_carry) {
     times(a / 10 + carry, b, flaws).reached
   } else if flaws.has(:ones_only) {
@@ -164,7 +160,7 @@ fn multiply(a: TwoFigures, b: Factor, flaws: [Flaw]) -> Working {
     times(a / 10, b, flaws).reached + carry
   }
 
-  with_carry(carry, tens, ones)
+  Working { jottings: :regrouped(ones_total, carry), answer: :whole(side_by_side(tens, ones)) }
 }
 
 fn divide(number: ThreeFigures, divisor: Factor, flaws: [Flaw]) -> Working {
