@@ -56,8 +56,11 @@ fn written_answer(slate: Slate) -> Text {
 
 pub fn in_one_line(slate: Slate) -> Text { "{question(slate.problem)} = {written_answer(slate)}" }
 
-// Sets cells in columns, with the last one in the ones column.
-fn in_columns(cells: [Text]) -> Text { cells.map(cell => cell.pad_start(3)).join("").pad_start(15) }
+// Sets cells in columns, with the last one in the ones column. A cell of three figures pushes those
+// before it to the left.
+fn in_columns(cells: [Text]) -> Text {
+  cells.map(cell => " {cell}".pad_start(3)).join("").pad_start(15)
+}
 
 fn figures(number: Str) -> List<Text> { number.char_list().map(figure => "{figure}") }
 

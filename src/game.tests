@@ -156,6 +156,25 @@ test "a multiplying slate shows the ones column as its owner worked it" {
     """
 }
 
+test "a wrong table shows in division, where a jotting can have three figures" {
+  expect ottos_slate(34, "divide") == """
+    +- Otto: divide ---------+
+    |         2  3  9        |
+    |      ----------        |
+    |   7  )  9  0  3        |
+    |         9 20 63        |
+    +- WRONG: it's 129 ------+
+    """
+  expect ottos_slate(393, "divide") == """
+    +- Otto: divide ---------+
+    |         2  9  9        |
+    |      ----------        |
+    |   3  )  8  9  4        |
+    |        8 29 104        |
+    +- WRONG: it's 298 ------+
+    """
+}
+
 test "a child who is too old for the tutor is seen to work alone" {
   var game = Game(1)
   _ = game.hear("tutor robins greta")

@@ -163,13 +163,26 @@ fn multiply(a: TwoFigures, b: Factor, flaws: [Flaw]) -> Working {
   Working { jottings: :regrouped(ones_total, carry), answer: :whole(side_by_side(tens, ones)) }
 }
 
+// The child says the table, nine steps at most, and stops before it passes the number.
+fn table_up_to(number: Int, size: Factor, flaws: [Flaw]) -> Chant {
+  var chant = Chant { reached: 0 }
+  for next in times(9, size, flaws).said {
+    if next > number { break }
+    chant.say(next)
+  }
+
+  chant
+}
+
 fn divide(number: ThreeFigures, divisor: Factor, flaws: [Flaw]) -> Working {
   var parts = List<Int>(), quotient = 0, left_over = 0
   for figure in [number / 100, number / 10 % 10, number % 10] {
     part = left_over * 10 + figure
     parts.push(part)
-    if part >= divisor or not flaws.has(:closed_gap) { quotient = quotient * 10 + part / divisor }
-    left_over = if flaws.has(:no_leftovers) { 0 } else { part % divisor }
+    chant = table_up_to(part, divisor, flaws)
+    steps = chant.said.size
+    if steps > 0 or not flaws.has(:closed_gap) { quotient = quotient * 10 + steps }
+    left_over = if flaws.has(:no_leftovers) { 0 } else { part - chant.reached }
   }
 
   Working { jottings: :divided(parts), answer: :whole(quotient) }

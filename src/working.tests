@@ -107,7 +107,7 @@ test inherited_flaws {
   :borrow    => "standstill skip-ten"
   :times     => ""
   :multiply  => "lost-carry crowding wrong-carry from-zero tail-off"
-  :divide    => ""
+  :divide    => "from-zero tail-off"
   :fractions => ""
 }
 
@@ -124,6 +124,52 @@ test "a flaw in a foundation shows in later work, and flaws combine" {
   expect work(:add_columns(47, 38), [:first_finger]).answer == :whole(74)
   expect work(:multiply(47, 3), [:lost_carry]).answer == :whole(121)
   expect work(:multiply(47, 3), [:crowding, :tail_off]).answer == :whole(1217)
+}
+
+fn division(parts: [Int], answer: Int) -> Working {
+  Working { jottings: :divided(parts), answer: :whole(answer) }
+}
+
+test divide {
+  756, 6, []                          => division([7, 15, 36], 126)
+  756, 6, [:from_zero]                => division([7, 15, 36], 237)
+  756, 6, [:tail_off]                 => division([7, 15, 36], 129)
+  600, 6, [:from_zero]                => division([6, 0, 0], 211)
+  894, 3, [:tail_off]                 => division([8, 29, 104], 299)
+  327, 3, [:from_zero]                => division([3, 2, 27], 219)
+  756, 6, [:from_zero, :no_leftovers] => division([7, 5, 6], 212)
+  416, 4, [:from_zero, :closed_gap]   => division([4, 1, 16], 215)
+  424, 4, [:tail_off, :closed_gap]    => division([4, 2, 24], 19)
+}
+
+// Where a table has got to after this many steps, by a formula in place of a chant.
+fn table_at(steps: Int, size: Int, flaws: [Flaw]) -> Int {
+  if flaws.has(:from_zero) { return max(steps - 1, 0) * size }
+  if flaws.has(:tail_off) { min(steps, 5) * size + max(steps - 5, 0) } else { steps * size }
+}
+
+// The ways to hold at most one of this skill's flaws.
+fn at_most_one_of(skill: Skill) -> List<List<Flaw>> {
+  [List<Flaw>()] + skill.flaws().map(flaw => List.filled(1, flaw))
+}
+
+test "every division is worked by the child's own table" {
+  flaws = each(at_most_one_of(:times)) + each(at_most_one_of(:divide))
+  for number in 100..=999 {
+    for divisor in 2..=9 {
+      var parts = List<Int>(), answer = "0", left_over = 0
+      for figure in "{number}".chars {
+        part = as_written("{left_over}{figure}")
+        steps = [1, 2, 3, 4, 5, 6, 7, 8, 9].count(step => table_at(step, divisor, flaws) <= part)
+        parts.push(part)
+        answer.add_int(steps)
+        if not flaws.has(:no_leftovers) { left_over = part - table_at(steps, divisor, flaws) }
+      }
+
+      if flaws.has(:closed_gap) { answer = "0" + answer.replace("0", "") }
+      expect work(:divide(number, divisor), flaws) == division(parts, as_written(answer))
+    }
+  }
 }
 
 fn leads_to(early: Skill, skill: Skill) -> Bool {
