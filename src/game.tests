@@ -175,6 +175,46 @@ test "a wrong table shows in division, where a jotting can have three figures" {
     """
 }
 
+test "a wrong table shows in fractions" {
+  expect ottos_slate(37, "fractions") == """
+    +- Otto: fractions ------+
+    | 3/4 + 4/5              |
+    | = 10/15 + 12/15        |
+    | = 22/15                |
+    +- WRONG: it's 31/20 ----+
+    """
+}
+
+test "a sum that a wrong table spoils is flagged at home time, in one line" {
+  (seed, skill, sum) = each(
+    (3, "multiply", "16 x 5 = 76"),
+    (34, "divide", "903 / 7 = 239"),
+    (393, "divide", "894 / 3 = 299"),
+    (37, "fractions", "3/4 + 4/5 = 22/15"),
+  )
+  evening =
+    last_reply(seed, ["teach otto {skill}", "group terns otto", "set terns {skill}", "next"])
+  expect evening.contains("\n  Otto   {sum}  <- WRONG\n\n== Day 2")
+}
+
+test "a wrong table makes mistakes in a quiz on fractions, the register and the examination" {
+  var game = Game(38)
+  _ = game.hear("teach otto nell fractions")
+  expect game.hear("quiz otto fractions") == """
+    You set three sums in adding fractions, and watch the chalk.
+      Otto   makes mistakes (finished 1, 0 right)
+    +- Otto -----------------+
+    | 1/2 + 5/7              |
+    | = 0/7 + 8/7            |
+    | = 8/7                  |
+    +- WRONG: it's 17/14 ----+
+    """
+  expect game.school.record(:otto).mark(:fractions) == :mistaken
+
+  while not game.is_over() { _ = game.hear("next") }
+  expect game.school.examination()[Int(Child.otto)].marks[Int(Skill.fractions)] == :mistaken
+}
+
 test "a child who is too old for the tutor is seen to work alone" {
   var game = Game(1)
   _ = game.hear("tutor robins greta")

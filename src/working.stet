@@ -195,11 +195,11 @@ fn add_fractions(a: Fraction, b: Fraction, flaws: [Flaw]) -> Working {
     }
   }
 
-  bottom = a.bottom * b.bottom
+  bottom = times(a.bottom, b.bottom, flaws).reached
   (left, right) = if flaws.has(:same_tops) {
     (a.top, b.top)
   } else {
-    (a.top * b.bottom, b.top * a.bottom)
+    (times(a.top, b.bottom, flaws).reached, times(b.top, a.bottom, flaws).reached)
   }
 
   Working {

@@ -108,7 +108,7 @@ test inherited_flaws {
   :times     => ""
   :multiply  => "lost-carry crowding wrong-carry from-zero tail-off"
   :divide    => "from-zero tail-off"
-  :fractions => ""
+  :fractions => "from-zero tail-off"
 }
 
 test "a flaw stays hidden where the problem doesn't touch it" {
@@ -168,6 +168,43 @@ test "every division is worked by the child's own table" {
 
       if flaws.has(:closed_gap) { answer = "0" + answer.replace("0", "") }
       expect work(:divide(number, divisor), flaws) == division(parts, as_written(answer))
+    }
+  }
+}
+
+fn renaming(left: Int, right: Int, bottom: Int) -> Working {
+  Working {
+    jottings: :renamed(over(left, bottom), over(right, bottom)),
+    answer: :fraction(over(left + right, bottom)),
+  }
+}
+
+test add_fractions {
+  over(1, 2), over(5, 7), [:from_zero]             => renaming(0, 8, 7)
+  over(1, 2), over(5, 7), [:tail_off]              => renaming(7, 10, 14)
+  over(1, 2), over(6, 7), [:tail_off]              => renaming(7, 11, 14)
+  over(1, 2), over(5, 7), [:from_zero, :same_tops] => renaming(1, 5, 7)
+}
+
+fn proper_fractions() -> List<Fraction> {
+  var fractions = List<Fraction>()
+  for bottom in 2..=9 {
+    for top in 1..bottom { fractions.push(over(top, bottom)) }
+  }
+
+  fractions
+}
+
+test "every sum of fractions is worked by the child's own table, unless it's straight across" {
+  flaws = each(at_most_one_of(:times))
+  for a in proper_fractions() {
+    for b in proper_fractions() {
+      problem = Problem.add_fractions(a, b)
+      bottom = table_at(a.bottom, b.bottom, flaws)
+      (left, right) = (table_at(a.top, b.bottom, flaws), table_at(b.top, a.bottom, flaws))
+      expect work(problem, flaws) == renaming(left, right, bottom)
+      expect work(problem, flaws + [:same_tops]) == renaming(a.top, b.top, bottom)
+      expect work(problem, flaws + [:straight_across]) == work(problem, [:straight_across])
     }
   }
 }
