@@ -83,8 +83,17 @@ fn subtract(start: Int, steps: Size, flaws: [Flaw]) -> Chant {
   chant
 }
 
+// Where a child's table has got to after this many steps.
+spec fn own_product(steps: Int, size: Int, flaws: [Flaw]) -> Int {
+  in_ones = if flaws.has(:tail_off) { max(steps - 5, 0) } else { 0 }
+  lost = if flaws.has(:from_zero) { min(steps, 1) } else { 0 }
+  (steps - in_ones - lost) * size + in_ones
+}
+
 fn times(steps: Size, size: Factor, flaws: [Flaw]) -> Chant {
   claim if is_sound_in(:times, flaws) { result.reached == steps * size }
+  claim result.reached == own_product(steps, size, flaws) and result.said.size == steps
+  claim every at, number in result.said { number == own_product(at + 1, size, flaws) }
 
   var chant = Chant { reached: 0 }
   for step in 0..steps {
@@ -164,7 +173,13 @@ fn multiply(a: TwoFigures, b: Factor, flaws: [Flaw]) -> Working {
 }
 
 // The child says the table, nine steps at most, and stops before it passes the number.
-fn table_up_to(number: Int, size: Factor, flaws: [Flaw]) -> Chant {
+fn table_up_to(number: Size, size: Factor, flaws: [Flaw]) -> Chant {
+  claim result.said.size <= 9 and result.reached == own_product(result.said.size, size, flaws)
+
+  // They never take away more than there is, and stop no sooner than they must.
+  claim result.reached <= number
+  claim result.said.size == 9 or own_product(result.said.size + 1, size, flaws) > number
+
   var chant = Chant { reached: 0 }
   for next in times(9, size, flaws).said {
     if next > number { break }
@@ -175,6 +190,8 @@ fn table_up_to(number: Int, size: Factor, flaws: [Flaw]) -> Chant {
 }
 
 fn divide(number: ThreeFigures, divisor: Factor, flaws: [Flaw]) -> Working {
+  claim if is_sound_in(:divide, flaws) { result.answer == :whole(number / divisor) }
+
   var parts = List<Int>(), quotient = 0, left_over = 0
   for figure in [number / 100, number / 10 % 10, number % 10] {
     part = left_over * 10 + figure
