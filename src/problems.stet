@@ -8,6 +8,7 @@ pub type TwoFigures = Int where 10 <= it <= 99
 pub type ThreeFigures = Int where 100 <= it <= 999
 
 pub data Fraction { top: Int, bottom: Int }
+pub type ProperFraction = Fraction where 1 <= it.top < it.bottom <= 9
 
 pub type Problem =
   | count_on(start: TwoFigures, steps: Digit)
@@ -19,7 +20,7 @@ pub type Problem =
   | times(steps: Factor, size: Factor)
   | multiply(TwoFigures, Factor)
   | divide(ThreeFigures, Factor)
-  | add_fractions(Fraction, Fraction)
+  | add_fractions(ProperFraction, ProperFraction)
 
 pub fn Problem.skill(self) -> Skill {
   match self {
@@ -65,9 +66,22 @@ fn draw_fraction(bottom: Int, edit rng: Rng) -> Fraction {
   }
 }
 
+// Every problem that's set has this shape. Doubling is left out, since from-zero and tail-off both
+// make 7 x 2 = 12, and a multiplying slate doesn't show the chant.
+pub spec fn Problem.is_fair(self) -> Bool {
+  match self {
+    :subtract(a, b) => a > b
+    :add_columns(a, b) => a % 10 + b % 10 >= 10 and a + b < 100
+    :subtract_columns(a, b) => a % 10 < b % 10 and a > b
+    :multiply(a, b) => a % 10 * b >= 10 and b > 2
+    else => true
+  }
+}
+
 // Makes up a problem that needs the skill: a sum for carrying always has a ten to carry.
 pub fn draw(skill: Skill, edit rng: Rng) -> Problem {
   claim result.skill() == skill
+  claim result.is_fair()
 
   match skill {
     :count => :count_on(10 * rng.between(1, 6) + rng.between(6, 9), rng.between(4, 5))

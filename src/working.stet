@@ -1,6 +1,6 @@
 // Arithmetic as a child does it, step by step. Each flaw bends one step, so a flaw in an early
 // skill also shows in the later work that uses that step. Nothing here is left to chance.
-import ./problems { Answer, Factor, Fraction, Problem, ThreeFigures, TwoFigures }
+import ./problems { Answer, Factor, Fraction, Problem, ProperFraction, ThreeFigures, TwoFigures }
 import ./skills { Flaw, Skill }
 
 // What a child chalks on the way to an answer.
@@ -43,6 +43,8 @@ fn number_after(number: Int, flaws: [Flaw]) -> Int {
 
 fn count_on(start: Int, steps: Size, flaws: [Flaw]) -> Chant {
   claim if is_sound_in(:count, flaws) { result.reached == start + steps }
+  claim if not flaws.has(:twins) { result.reached <= start + steps }
+  claim if not flaws.has(:circling) { result.reached >= start + steps }
 
   var chant = Chant { reached: start }
   for _ in 0..steps { chant.say(number_after(chant.reached, flaws)) }
@@ -51,6 +53,15 @@ fn count_on(start: Int, steps: Size, flaws: [Flaw]) -> Chant {
 
 fn add(start: Int, steps: Size, flaws: [Flaw]) -> Chant {
   claim if is_sound_in(:add, flaws) { result.reached == start + steps }
+  claim if flaws is [flaw] and 0 <= start <= 10 and steps <= 9 {
+    result.reached
+      == start + steps + match flaw {
+        :first_finger if steps > 0 => -1
+        :ten_fingers if start + steps > 10 => -10
+        :twins if start + steps > 10 => 1
+        else => 0
+      }
+  }
 
   var chant = Chant { reached: start }
   for step in 0..steps {
@@ -68,6 +79,14 @@ fn add(start: Int, steps: Size, flaws: [Flaw]) -> Chant {
 
 fn subtract(start: Int, steps: Size, flaws: [Flaw]) -> Chant {
   claim if is_sound_in(:subtract, flaws) { result.reached == start - steps }
+  claim if flaws is [flaw] {
+    result.reached
+      == start - steps + match flaw {
+        :standstill if steps > 0 => 1
+        :skip_ten if start - steps <= 10 < start => -1
+        else => 0
+      }
+  }
 
   var chant = Chant { reached: start }
   for step in 0..steps {
@@ -172,9 +191,17 @@ fn multiply(a: TwoFigures, b: Factor, flaws: [Flaw]) -> Working {
   Working { jottings: :regrouped(ones_total, carry), answer: :whole(side_by_side(tens, ones)) }
 }
 
+// How many of the first nine steps of a child's table don't pass the number.
+spec fn own_figure(number: Int, size: Int, flaws: [Flaw]) -> Int {
+  steps = number / size + if flaws.has(:from_zero) { 1 } else { 0 }
+  goes_on_in_ones = steps >= 5 and flaws.has(:tail_off)
+  min(if goes_on_in_ones { 5 + number - own_product(5, size, flaws) } else { steps }, 9)
+}
+
 // The child says the table, nine steps at most, and stops before it passes the number.
 fn table_up_to(number: Size, size: Factor, flaws: [Flaw]) -> Chant {
-  claim result.said.size <= 9 and result.reached == own_product(result.said.size, size, flaws)
+  claim result.said.size == own_figure(number, size, flaws)
+  claim result.reached == own_product(result.said.size, size, flaws)
 
   // They never take away more than there is, and stop no sooner than they must.
   claim result.reached <= number
@@ -189,11 +216,46 @@ fn table_up_to(number: Size, size: Factor, flaws: [Flaw]) -> Chant {
   chant
 }
 
+spec data Division { parts: List<Int>, quotient: Int, left_over: Int }
+
+// A child's division, once they've brought down one more figure.
+spec fn Division.then(self, figure: Int, divisor: Int, flaws: [Flaw]) -> Division {
+  part = @left_over * 10 + figure
+  steps = own_figure(part, divisor, flaws)
+  Division {
+    parts: @parts + [part],
+    quotient: if steps == 0 and flaws.has(:closed_gap) {
+      @quotient
+    } else {
+      @quotient * 10 + steps
+    },
+    left_over: if flaws.has(:no_leftovers) { 0 } else { part - own_product(steps, divisor, flaws) },
+  }
+}
+
+spec fn own_division(number: Int, divisor: Int, flaws: [Flaw], figures_done: Int) -> Division {
+  blank = Division { parts: [], quotient: 0, left_over: 0 }
+  hundreds = blank.then(number / 100, divisor, flaws)
+  tens = hundreds.then(number / 10 % 10, divisor, flaws)
+  match figures_done {
+    0 => blank
+    1 => hundreds
+    2 => tens
+    else => tens.then(number % 10, divisor, flaws)
+  }
+}
+
 fn divide(number: ThreeFigures, divisor: Factor, flaws: [Flaw]) -> Working {
   claim if is_sound_in(:divide, flaws) { result.answer == :whole(number / divisor) }
 
+  spec own = own_division(number, divisor, flaws, 3)
+  claim result.answer is :whole(written) and written == own.quotient
+  claim result.jottings is :divided(jotted) and jotted == own.parts
+
   var parts = List<Int>(), quotient = 0, left_over = 0
-  for figure in [number / 100, number / 10 % 10, number % 10] {
+  for at, figure in [number / 100, number / 10 % 10, number % 10] {
+    invariant Division { parts, quotient, left_over } == own_division(number, divisor, flaws, at)
+
     part = left_over * 10 + figure
     parts.push(part)
     chant = table_up_to(part, divisor, flaws)
@@ -205,7 +267,7 @@ fn divide(number: ThreeFigures, divisor: Factor, flaws: [Flaw]) -> Working {
   Working { jottings: :divided(parts), answer: :whole(quotient) }
 }
 
-fn add_fractions(a: Fraction, b: Fraction, flaws: [Flaw]) -> Working {
+fn add_fractions(a: ProperFraction, b: ProperFraction, flaws: [Flaw]) -> Working {
   if flaws.has(:straight_across) {
     return Working {
       answer: :fraction(Fraction { top: a.top + b.top, bottom: a.bottom + b.bottom }),
@@ -244,4 +306,39 @@ pub fn work(problem: Problem, flaws: [Flaw]) -> Working {
     :divide(a, b) => divide(a, b, flaws)
     :add_fractions(a, b) => add_fractions(a, b, flaws)
   }
+}
+
+// No two flaws leave the same wrong working, on any problem that can be set.
+pub proof fn each_flaw_is_telltale(problem: Problem, one: Flaw, other: Flaw) {
+  require problem.is_fair() and one != other
+
+  claim if work(problem, [one]).answer != problem.true_answer() {
+    work(problem, [one]) != work(problem, [other])
+  }
+
+  if problem is :divide(number, divisor) {
+    how_a_division_goes_wrong(number, divisor, one)
+    how_a_division_goes_wrong(number, divisor, other)
+  }
+}
+
+// Only from-zero puts the hundreds too high. Of the rest, only tail-off makes the answer too large,
+// and only closed-gap spoils it while the jottings are right.
+proof fn how_a_division_goes_wrong(number: ThreeFigures, divisor: Factor, flaw: Flaw) {
+  spec own = own_division(number, divisor, [flaw], 3)
+  spec right = own_division(number, divisor, [], 3)
+  claim (own.quotient / 100 > right.quotient / 100) == (flaw == :from_zero) by { cases divisor }
+  claim if flaw == :tail_off { own.quotient >= right.quotient } by { cases divisor }
+  claim if flaw == :closed_gap { own.quotient <= right.quotient and own.parts == right.parts } by {
+    cases divisor
+  }
+
+  claim if flaw == :no_leftovers {
+    own.quotient <= right.quotient and (own.parts != right.parts or own.quotient == right.quotient)
+  } by {
+    cases divisor
+  }
+
+  claim if flaw.skill is not :times | :divide { own == right } by { cases divisor }
+  claim right.quotient == number / divisor by { cases divisor }
 }
