@@ -2,7 +2,7 @@ import random
 import ./mind { Mind }
 import ./minds { master_of, sure_of, with_flaws }
 import ./problems { draw }
-import ./skills { Flaw }
+import ./skills { Flaw, Skill }
 import ./slate { attempt }
 
 test "slates show the working, right or wrong" {
@@ -150,5 +150,57 @@ test "the chalk stays inside the frame" {
     for child in [sure_of(flaw), master_of(flaw.skill)] {
       expect draw_slates([("Ada", attempt(child, problem))]).all(line => line.size == 26)
     }
+  }
+}
+
+// Counted by hand from the ranges in `draw`, to show that the draws below miss none.
+table problems_that_can_be_set(skill: Skill) -> Int {
+  :count     => 48
+  :add       => 30
+  :subtract  => 35
+  :place     => 810
+  :carry     => 1134
+  :borrow    => 1232
+  :times     => 42
+  :multiply  => 288
+  :divide    => 613
+  :fractions => 52
+}
+
+fn every_problem(skill: Skill) -> Set<Problem> {
+  var rng = random.new(1)
+  drawn = Set.of(List.filled_by(50_000, _ => draw(skill, edit rng)))
+  expect drawn.size == problems_that_can_be_set(skill)
+  drawn
+}
+
+test "no two mistakes leave the same wrong slate, for any sum that can be set" {
+  set_time_limit(120s)
+  children = Flaw.all.map(flaw => with_flaws([flaw]))
+  for problem in every_problem(each(Skill.all)) {
+    wrong = children.map(child => attempt(child, problem)).filter(slate => slate.is_wrong())
+    pictures = wrong.map(slate => draw_slates([("Ada", copy slate)]))
+    expect Set.of(pictures).keys() == pictures
+  }
+}
+
+test "a division's jottings stay apart, and end under the ones" {
+  child = with_flaws([each(Flaw.from_zero, Flaw.tail_off)])
+  for problem in every_problem(:divide) {
+    slate = attempt(child, problem)
+    some(:divided(parts)) = slate.working?.jottings else panic("the child can divide")
+    line = chalk_lines(slate)[3]
+    expect line.size == 15 and line.words().map(word => "{word}") == parts.map(part => "{part}")
+  }
+}
+
+test "a fraction that's marked wrong is never the right amount in other figures" {
+  child =
+    with_flaws([each(Skill.times.flaws()), each(Skill.times.flaws() + Skill.fractions.flaws())])
+  for problem in every_problem(:fractions) {
+    slate = attempt(child, problem)
+    some(:fraction(own)) = slate.working?.answer else panic("the child can add fractions")
+    :fraction(key) = problem.true_answer() else panic("so can the teacher")
+    expect slate.is_wrong() == (own.top * key.bottom != key.top * own.bottom)
   }
 }

@@ -153,6 +153,8 @@ fn regroup(total: Int, flaws: [Flaw]) -> (Int, Int) {
 }
 
 fn add_columns(a: TwoFigures, b: TwoFigures, flaws: [Flaw]) -> Working {
+  claim result.jottings is :regrouped(total, _) and total == add(a % 10, b % 10, flaws).reached
+
   ones_total = add(a % 10, b % 10, flaws).reached
   (carry, ones) = regroup(ones_total, flaws)
   tens = add(a / 10 + carry, b / 10, flaws).reached
@@ -178,6 +180,8 @@ fn subtract_columns(a: TwoFigures, b: TwoFigures, flaws: [Flaw]) -> Working {
 }
 
 fn multiply(a: TwoFigures, b: Factor, flaws: [Flaw]) -> Working {
+  claim result.jottings is :regrouped(total, _) and total == own_product(a % 10, b, flaws)
+
   ones_total = times(a % 10, b, flaws).reached
   (carry, ones) = regroup(ones_total, flaws)
   tens = if flaws.has(:early_carry) {
@@ -268,6 +272,9 @@ fn divide(number: ThreeFigures, divisor: Factor, flaws: [Flaw]) -> Working {
 }
 
 fn add_fractions(a: ProperFraction, b: ProperFraction, flaws: [Flaw]) -> Working {
+  // A wrong table never leaves a bottom of 0.
+  claim result.answer is :fraction(sum) and sum.top >= 0 and sum.bottom > 0
+
   if flaws.has(:straight_across) {
     return Working {
       answer: :fraction(Fraction { top: a.top + b.top, bottom: a.bottom + b.bottom }),
