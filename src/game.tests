@@ -215,6 +215,30 @@ test "a wrong table makes mistakes in a quiz on fractions, the register and the 
   expect game.school.examination()[Int(Child.otto)].marks[Int(Skill.fractions)] == :mistaken
 }
 
+// This year was recorded before slates showed the ones column, or a wrong table spoiled a division.
+test "a seed's year keeps its sums and its passes" {
+  day = [
+    "teach swifts divide",
+    "quiz plovers fractions",
+    "teach wrens add",
+    "set plovers fractions",
+    "set swifts divide",
+    "tutor robins nell",
+    "next",
+  ]
+  var game = Game(34), evening = ""
+  while not game.is_over() {
+    for line in day { evening = game.hear(line) }
+  }
+
+  for sum in ["Ada    5 on from 46", "Elsie  11 - 6", "Ivy    963 / 3", "Otto   1/2 + 4/7"] {
+    expect evening.contains("{sum} = ")
+  }
+
+  passes = game.school.examination().map(outcome => outcome.passes())
+  expect passes == [0, 2, 0, 0, 3, 3, 2, 3, 3, 4, 5, 5, 3, 6, 6]
+}
+
 test "a child who is too old for the tutor is seen to work alone" {
   var game = Game(1)
   _ = game.hear("tutor robins greta")
