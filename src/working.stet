@@ -334,18 +334,14 @@ pub proof fn each_flaw_is_telltale(problem: Problem, one: Flaw, other: Flaw) {
 proof fn how_a_division_goes_wrong(number: ThreeFigures, divisor: Factor, flaw: Flaw) {
   spec own = own_division(number, divisor, [flaw], 3)
   spec right = own_division(number, divisor, [], 3)
-  claim (own.quotient / 100 > right.quotient / 100) == (flaw == :from_zero) by { cases divisor }
-  claim if flaw == :tail_off { own.quotient >= right.quotient } by { cases divisor }
-  claim if flaw == :closed_gap { own.quotient <= right.quotient and own.parts == right.parts } by {
-    cases divisor
-  }
+  claim (own.quotient / 100 > right.quotient / 100) == (flaw == :from_zero)
+  claim if flaw == :tail_off { own.quotient >= right.quotient }
+  claim if flaw == :closed_gap { own.quotient <= right.quotient and own.parts == right.parts }
 
   claim if flaw == :no_leftovers {
     own.quotient <= right.quotient and (own.parts != right.parts or own.quotient == right.quotient)
-  } by {
-    cases divisor
   }
 
-  claim if flaw.skill is not :times | :divide { own == right } by { cases divisor }
-  claim right.quotient == number / divisor by { cases divisor }
+  claim if flaw.skill is not :times | :divide { own == right }
+  claim right.quotient == number / divisor
 }
