@@ -1,15 +1,24 @@
 // Turns each line that the player types into the lines to print.
 import ./almanac { last_day }
 import ./desk
+import ./log_pages
+import ./logbook { Entry, Event, Hour, Logbook }
 import ./orders { Misread, Order, parse }
 import ./prose { names, paragraph }
 import ./roster { Child }
 import ./scenes
 import ./school { Refusal, School, bench_seats }
 import ./seating { Group, Seating }
+import ./skills { Flaw, Skill }
 import ./spring
 
-pub type Game { seed: Int, school: School, seating: Seating = Seating(), has_quit: Bool = false }
+pub type Game {
+  seed: Int,
+  school: School,
+  seating: Seating = Seating(),
+  logbook: Logbook = Logbook(),
+  has_quit: Bool = false,
+}
 
 pub fn Game.new(seed: Int) -> Game { Game { seed, school: School(seed) } }
 
@@ -51,9 +60,36 @@ fn explain(refusal: Refusal) -> Text {
   }
 }
 
-fn Game.missing(self, called: [Child]) -> List<Text> {
+fn Game.note(edit self, child: Child, skill: Skill, take event: Event) {
+  @logbook.enter(child, Entry { day: @school.day, skill, event })
+}
+
+// Logs those who were called while away, and names them.
+fn Game.note_missing(edit self, called: [Child], skill: Skill, hour: Hour) -> List<Text> {
   away = called.filter(child => @school.is_away(child))
+  for child in away { @note(child, skill, :missed(hour)) }
   if away.is_empty() { [] } else { paragraph("{names(away)} missed it, being away.", "  ") }
+}
+
+fn Game.teach(edit self, called: [Child], skill: Skill) -> List<Text> {
+  reactions = @school.teach(called, skill)
+  for (child, reaction) in reactions { @note(child, skill, :lesson(reaction)) }
+  scenes.lesson(skill, reactions) + @note_missing(called, skill, :lesson)
+}
+
+fn Game.quiz(edit self, called: [Child], skill: Skill) -> List<Text> {
+  scripts = @school.quiz(called, skill)
+  for (child, script) in scripts { @note(child, skill, :quiz(script.mark)) }
+  scenes.quiz(skill, scripts) + @note_missing(called, skill, :quiz)
+}
+
+fn Game.correct(edit self, called: [Child], flaw: Flaw) -> List<Text> {
+  outcomes = @school.correct(called, flaw)
+  for (child, was_held) in outcomes {
+    @note(child, flaw.skill, if was_held { :cured(flaw) } else { :not_theirs(flaw) })
+  }
+
+  scenes.correction(flaw, outcomes) + @note_missing(called, flaw.skill, :correction)
 }
 
 fn Game.describe(self, group: Group) -> List<Text> { desk.describe_group(group, @school, @seating) }
@@ -86,10 +122,9 @@ fn Game.obey(edit self, order: Order) -> List<Text> {
   claim if fails { identical(self, old self) }
 
   match order {
-    :teach(called, skill) => scenes.lesson(skill, @school.teach(called, skill)) + @missing(called)
-    :quiz(called, skill) => scenes.quiz(skill, @school.quiz(called, skill)) + @missing(called)
-    :correct(called, flaw) =>
-      scenes.correction(flaw, @school.correct(called, flaw)) + @missing(called)
+    :teach(called, skill) => @teach(called, skill)
+    :quiz(called, skill) => @quiz(called, skill)
+    :correct(called, flaw) => @correct(called, flaw)
     :group(group, children) => {
       for child in children { @seating.seat(child, group) }
       @describe(group)
@@ -106,6 +141,7 @@ fn Game.obey(edit self, order: Order) -> List<Text> {
     :room => desk.room(@school, @seating)
     :slates(children) => desk.slates(children, @school)
     :register => desk.register(@school, @seating)
+    :log(children) => log_pages.pages(children, @logbook)
     :book(some(skill)) => desk.page(skill)
     :book(none) => desk.contents()
     :almanac => desk.almanac(@school)

@@ -46,7 +46,7 @@ fn full_orders() -> List<Text> {
   ]
   for who in child_names + group_names {
     lines += ["teach {who} add", "quiz {who} add", "correct {who} twins"]
-    lines += ["group wrens {who}", "slates {who}"]
+    lines += ["group wrens {who}", "slates {who}", "log {who}"]
   }
 
   for group in group_names {

@@ -17,6 +17,13 @@ pub fn paragraph(text: Str, indent: Str = "") -> List<Text> {
   rows.map(row => indent + row)
 }
 
+// A paragraph that follows a label, and wraps under its own start.
+pub fn hanging(label: Str, text: Str) -> List<Text> {
+  var rows = paragraph(text, " ".repeat(label.size))
+  rows[0] = label + rows[0][label.size..]
+  rows
+}
+
 pub fn aligned(rows: [List<Text>]) -> List<Text> {
   formatted = unicode.format_table(rows, [])
   formatted.lines().map(line => "  {line}")

@@ -1,0 +1,38 @@
+// How the log book reads.
+import ./logbook { Entry, Event, Logbook }
+import ./prose { hanging }
+import ./pupil { Reaction }
+import ./roster { Child }
+
+table face(reaction: Reaction) -> Str {
+  :follows => "followed"
+  :bored   => "knew it"
+  :lost    => "lost"
+  :objects => "frowned"
+  :nods    => "nodded"
+}
+
+fn event_text(event: Event) -> Text {
+  match event {
+    :lesson(reaction) => "lesson: {face(reaction)}"
+    :quiz(mark) => "quiz: {mark.meaning}"
+    :cured(flaw) => "{flaw.word()}: cured"
+    :not_theirs(flaw) => "{flaw.word()}: not theirs"
+    :missed(hour) => "missed the {hour.name}"
+  }
+}
+
+fn entry_lines(entry: Entry) -> List<Text> {
+  hanging("  Day {entry.day}".pad_end(10) + entry.skill.name.pad_end(11), event_text(entry.event))
+}
+
+fn page_lines(child: Child, page: [Entry]) -> List<Text> {
+  heading = "{child.first_name}, {child.age}"
+  if page.is_empty() { return [heading, "  Nothing yet."] }
+  [heading] + page.flat_map(entry_lines)
+}
+
+pub fn pages(children: [Child], logbook: Logbook) -> List<Text> {
+  if children.is_empty() { return ["Nobody sits there."] }
+  children.flat_map(child => page_lines(child, logbook.page(child)))
+}

@@ -1,0 +1,23 @@
+// What the teacher has seen of each child, in the order it happened.
+import ./almanac { Day }
+import ./paper { Mark }
+import ./pupil { Reaction }
+import ./roster { Child }
+import ./skills { Flaw, Skill }
+
+pub type Hour = lesson | quiz | correction
+
+pub type Event = lesson(Reaction) | quiz(Mark) | cured(Flaw) | not_theirs(Flaw) | missed(Hour)
+
+pub data Entry { day: Day, skill: Skill, event: Event }
+
+pub type Logbook { pages: List<List<Entry>> }
+  claim @pages.size == Child.all.size
+
+pub fn Logbook.new() -> Logbook {
+  Logbook { pages: List.filled(Child.all.size, List<Entry>()) }
+}
+
+pub fn Logbook.page(self, child: Child) -> [Entry] { @pages[Int(child)] }
+
+pub fn Logbook.enter(edit self, child: Child, take entry: Entry) { @pages[Int(child)].push(entry) }
