@@ -1,8 +1,8 @@
 // Turns each line that the player types into the lines to print.
-import ./almanac { last_day }
+import ./almanac { Day, last_day }
 import ./desk
 import ./log_pages
-import ./logbook { Entry, Event, Hour, Logbook }
+import ./logbook { Entry, Event, Hour, Logbook, Sum }
 import ./orders { Misread, Order, parse }
 import ./prose { names, paragraph }
 import ./roster { Child }
@@ -109,9 +109,25 @@ fn Game.appoint(edit self, group: Group, tutor: Child) -> List<Text> {
   lines
 }
 
+fn Game.last_sum(self, child: Child, tutor: Child?) -> Event {
+  slate = @school.slate(child) else panic("a child who worked has a slate")
+  :sum(Sum { slate, tutor, has_doodle: @school.doodlers.has(child) })
+}
+
+// `present` is who was there on `day`, which the school has just ended.
+fn Game.home_time_entry(self, child: Child, day: Day, present: [Child]) -> Entry {
+  match @seating.activity(child, present) {
+    :away => Entry { day, skill: @seating.exercise(@seating.group_of(child)), event: :away }
+    :alone(skill) => Entry { day, skill, event: @last_sum(child, none) }
+    :tutored(skill, tutor) => Entry { day, skill, event: @last_sum(child, tutor) }
+    :tutoring(skill) => Entry { day, skill, event: :tutoring(@seating.pupils_of(child, present)) }
+  }
+}
+
 fn Game.end_day(edit self) -> List<Text> {
-  present = @school.present()
+  (day, present) = (@school.day, @school.present())
   @school.end_day(@seating)
+  for child in Child.all { @logbook.enter(child, @home_time_entry(child, day, present)) }
   evening = scenes.afternoon(@school, @seating, present)
   if @school.is_over { return evening + spring.report(@school.examination()) }
   evening + [""] + scenes.morning(@school)

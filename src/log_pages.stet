@@ -1,6 +1,6 @@
 // How the log book reads.
-import ./logbook { Entry, Event, Logbook }
-import ./prose { hanging }
+import ./logbook { Entry, Event, Logbook, Sum }
+import ./prose { hanging, names }
 import ./pupil { Reaction }
 import ./roster { Child }
 
@@ -12,6 +12,19 @@ table face(reaction: Reaction) -> Str {
   :nods    => "nodded"
 }
 
+fn sum_text(sum: Sum) -> Text {
+  company = if sum.tutor is some(tutor) { "with {tutor.first_name}" } else { "alone" }
+  verdict = if sum.slate.working is none {
+    "can't begin"
+  } else if sum.slate.is_wrong() {
+    "WRONG"
+  } else {
+    "right"
+  }
+
+  "{company}: {verdict}{if sum.has_doodle { ", doodled" } else { "" }}"
+}
+
 fn event_text(event: Event) -> Text {
   match event {
     :lesson(reaction) => "lesson: {face(reaction)}"
@@ -19,6 +32,9 @@ fn event_text(event: Event) -> Text {
     :cured(flaw) => "{flaw.word()}: cured"
     :not_theirs(flaw) => "{flaw.word()}: not theirs"
     :missed(hour) => "missed the {hour.name}"
+    :sum(sum) => sum_text(sum)
+    :tutoring(pupils) => "tutored {names(pupils)}"
+    :away => "away"
   }
 }
 

@@ -4,10 +4,22 @@ import ./paper { Mark }
 import ./pupil { Reaction }
 import ./roster { Child }
 import ./skills { Flaw, Skill }
+import ./slate { Slate }
 
 pub type Hour = lesson | quiz | correction
 
-pub type Event = lesson(Reaction) | quiz(Mark) | cured(Flaw) | not_theirs(Flaw) | missed(Hour)
+pub type Event =
+  | lesson(Reaction)
+  | quiz(Mark)
+  | cured(Flaw)
+  | not_theirs(Flaw)
+  | missed(Hour)
+  | sum(Sum)
+  | tutoring(pupils: List<Child>)
+  | away
+
+// The sum that's on a child's slate at home time.
+pub data Sum { slate: Slate, tutor: Child?, has_doodle: Bool }
 
 pub data Entry { day: Day, skill: Skill, event: Event }
 
