@@ -79,7 +79,10 @@ fn Game.teach(edit self, called: [Child], skill: Skill) -> List<Text> {
 
 fn Game.quiz(edit self, called: [Child], skill: Skill) -> List<Text> {
   scripts = @school.quiz(called, skill)
-  for (child, script) in scripts { @note(child, skill, :quiz(script.mark)) }
+  for (child, script) in scripts {
+    @note(child, skill, :quiz(script.mark, script.slates.last_where(slate => slate.is_wrong())))
+  }
+
   scenes.quiz(skill, scripts) + @note_missing(called, skill, :quiz)
 }
 

@@ -1,4 +1,6 @@
 // How the log book reads.
+import ./chalk { draw_slates }
+import ./doubts { open_doubts }
 import ./logbook { Entry, Event, Logbook, Sum }
 import ./prose { hanging, names }
 import ./pupil { Reaction }
@@ -28,7 +30,7 @@ fn sum_text(sum: Sum) -> Text {
 fn event_text(event: Event) -> Text {
   match event {
     :lesson(reaction) => "lesson: {face(reaction)}"
-    :quiz(mark) => "quiz: {mark.meaning}"
+    :quiz(mark, _) => "quiz: {mark.meaning}"
     :cured(flaw) => "{flaw.word()}: cured"
     :not_theirs(flaw) => "{flaw.word()}: not theirs"
     :missed(hour) => "missed the {hour.name}"
@@ -45,7 +47,8 @@ fn entry_lines(entry: Entry) -> List<Text> {
 fn page_lines(child: Child, page: [Entry]) -> List<Text> {
   heading = "{child.first_name}, {child.age}"
   if page.is_empty() { return [heading, "  Nothing yet."] }
-  [heading] + page.flat_map(entry_lines)
+  slates = open_doubts(page).map(doubt => ("Day {doubt.day}: {doubt.skill.name}", copy doubt.slate))
+  [heading] + page.flat_map(entry_lines) + draw_slates(slates)
 }
 
 pub fn pages(children: [Child], logbook: Logbook) -> List<Text> {

@@ -67,6 +67,10 @@ test "a sum can be left unanswered, or be wrong with a doodle beside it" {
       Day 1   count      alone: can't begin
     Davy, 7
       Day 1   count      alone: WRONG, doodled
+    +- Day 1: count ---------+
+    | 4 on from 38 = 32      |
+    | 39 30 31 32            |
+    +- WRONG: it's 42 -------+
     """
 }
 
@@ -86,4 +90,152 @@ test "a long entry wraps under its own start, and a day of two figures keeps the
     "  Day 10  fractions  tutored Ada, Ben, Cora, Davy, Elsie, Finn, Greta, Hugh,",
     "                     Ivy, Jonah, Kit, Lena, Milo and Nell",
   ]
+}
+
+test "pages come youngest first, and end with the slates of open doubts" {
+  var game = Game(7)
+  _ = game.play(["teach wrens count", "teach robins add", "quiz plovers subtract"])
+  expect game.play(["tutor robins nell", "next", "L n, d b f"]) == """
+    Ben, 6
+      Day 1   count      lesson: nodded
+      Day 1   count      alone: right
+    Davy, 7
+      Day 1   count      lesson: frowned
+      Day 1   count      alone: WRONG
+    +- Day 1: count ---------+
+    | 4 on from 69 = 63      |
+    | 60 61 62 63            |
+    +- WRONG: it's 73 -------+
+    Finn, 8
+      Day 1   add        lesson: lost
+      Day 1   subtract   with Nell: right
+    Nell, 12
+      Day 1   subtract   quiz: mastered
+      Day 1   subtract   tutored Elsie, Finn, Greta and Hugh
+    """
+  expect game.play(["log ivy"]) == "Ivy, 10\n  Day 1   carry      alone: can't begin"
+}
+
+test "a doubt keeps its slate until a mistake that can show there is cured" {
+  var game = Game(27)
+  _ = game.play(["next", "correct ivy lost-carry", "set swifts place", "next"])
+  expect game.play(["log ivy"]) == """
+    Ivy, 10
+      Day 1   carry      alone: WRONG
+      Day 2   carry      lost-carry: not theirs
+      Day 2   place      alone: right, doodled
+    +- Day 1: carry ---------+
+    |                        |
+    |            1  4        |
+    |         +  1  7        |
+    |        --------        |
+    |            2  1        |
+    | 4 + 7 = 1              |
+    +- WRONG: it's 31 -------+
+    """
+  expect game.play(["correct ivy ten-fingers", "log ivy"]) == """
+    Ivy, 10
+      Day 1   carry      alone: WRONG
+      Day 2   carry      lost-carry: not theirs
+      Day 2   place      alone: right, doodled
+      Day 3   add        ten-fingers: cured
+    """
+}
+
+test "two right sums settle a doubt only for a child who has had help" {
+  var game = Game(406)
+  _ = game.play(["next", "tutor robins otto", "next", "tutor robins none", "set robins count"])
+  expect game.play(["next", "log finn ada"]) == """
+    Ada, 6
+      Day 1   count      alone: WRONG
+      Day 2   count      alone: right
+      Day 3   count      alone: right
+    +- Day 1: count ---------+
+    | 5 on from 19 = 25      |
+    | 20 21 23 24 25         |
+    +- WRONG: it's 24 -------+
+    Finn, 8
+      Day 1   subtract   alone: WRONG
+      Day 2   subtract   with Otto: right
+      Day 3   count      alone: right, doodled
+    +- Day 1: subtract ------+
+    | 14 - 6 = 7             |
+    | 13 12 11 9 8 7         |
+    +- WRONG: it's 8 --------+
+    """
+  expect game.play(["set robins subtract", "next", "log finn ada"]) == """
+    Ada, 6
+      Day 1   count      alone: WRONG
+      Day 2   count      alone: right
+      Day 3   count      alone: right
+      Day 4   count      alone: right
+    +- Day 1: count ---------+
+    | 5 on from 19 = 25      |
+    | 20 21 23 24 25         |
+    +- WRONG: it's 24 -------+
+    Finn, 8
+      Day 1   subtract   alone: WRONG
+      Day 2   subtract   with Otto: right
+      Day 3   count      alone: right, doodled
+      Day 4   subtract   alone: right
+    """
+}
+
+test "a lesson that's followed settles a doubt, but a quiet child's nod doesn't" {
+  var game = Game(960)
+  _ = game.play(["next", "teach ada ben count", "teach ada ben count", "teach ada ben count"])
+  expect game.play(["log ada ben"]) == """
+    Ada, 6
+      Day 1   count      alone: WRONG
+      Day 2   count      lesson: frowned
+      Day 2   count      lesson: frowned
+      Day 2   count      lesson: followed
+    Ben, 6
+      Day 1   count      alone: WRONG
+      Day 2   count      lesson: nodded
+      Day 2   count      lesson: nodded
+      Day 2   count      lesson: nodded
+    +- Day 1: count ---------+
+    | 4 on from 27 = 21      |
+    | 28 29 20 21            |
+    +- WRONG: it's 31 -------+
+    """
+  _ = game.play(["set wrens add", "next", "teach ben add", "teach ben add", "quiz ben add"])
+  expect game.play(["log ada ben"]) == """
+    Ada, 6
+      Day 1   count      alone: WRONG
+      Day 2   count      lesson: frowned
+      Day 2   count      lesson: frowned
+      Day 2   count      lesson: followed
+      Day 2   add        alone: can't begin
+    Ben, 6
+      Day 1   count      alone: WRONG
+      Day 2   count      lesson: nodded
+      Day 2   count      lesson: nodded
+      Day 2   count      lesson: nodded
+      Day 2   add        alone: WRONG
+      Day 3   add        lesson: nodded
+      Day 3   add        lesson: nodded
+      Day 3   add        quiz: nearly there
+    """
+}
+
+test "a doubt keeps a quiz's last wrong slate, until a later one takes its place" {
+  var game = Game(3)
+  _ = game.play(["quiz otto times", "quiz otto multiply", "teach otto multiply"])
+  expect game.play(["group terns otto", "set terns multiply", "next", "log otto"]) == """
+    Otto, 13
+      Day 1   times      quiz: makes mistakes
+      Day 1   multiply   quiz: makes mistakes
+      Day 1   multiply   lesson: nodded
+      Day 1   multiply   alone: WRONG
+    +- Day 1: times ---------+ +- Day 1: multiply ------+
+    | 7 x 9 = 47             | |            2           |
+    | 9 18 27 36 45 46 47    | |            4  7        |
+    |                        | |         x     4        |
+    |                        | |        --------        |
+    |                        | |            6  2        |
+    |                        | | 7 x 4 = 22             |
+    +- WRONG: it's 63 -------+ +- WRONG: it's 188 ------+
+    """
 }

@@ -10,7 +10,7 @@ pub type Hour = lesson | quiz | correction
 
 pub type Event =
   | lesson(Reaction)
-  | quiz(Mark)
+  | quiz(Mark, last_wrong: Slate?)
   | cured(Flaw)
   | not_theirs(Flaw)
   | missed(Hour)

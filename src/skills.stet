@@ -43,6 +43,23 @@ pub table Flaw    | skill: Skill | habit: Str {
 
 pub fn Skill.flaws(self) -> List<Flaw> { Flaw.all.filter(flaw => flaw.skill == self) }
 
+// Whether `other` is under this skill, however far down.
+pub fn Skill.rests_on(self, other: Skill) -> Bool {
+  @foundations.any(foundation => foundation == other or foundation.rests_on(other))
+}
+
+// Whether the flaw can spoil a sum that's set in this skill.
+pub fn Flaw.can_show_in(self, skill: Skill) -> Bool {
+  skill == @skill or match @skill {
+    :count => self == :twins and skill is :add | :carry
+    :add => skill == :carry
+    :subtract => skill == :borrow
+    :carry => skill == :multiply
+    :times => skill is :multiply | :divide | :fractions
+    :place | :borrow | :multiply | :divide | :fractions => false
+  }
+}
+
 // The name that the player reads and types.
 pub fn Flaw.word(self) -> Text { @name.replace("_", "-") }
 
@@ -50,4 +67,9 @@ test "a skill comes after its foundations, and has two or three flaws" {
   skill = each(Skill.all)
   expect skill.foundations.all(foundation => Int(foundation) < Int(skill))
   expect 2 <= skill.flaws().size <= 3
+}
+
+test "a skill rests on its foundations, and on theirs" {
+  under = Skill.all.filter(skill => Skill.multiply.rests_on(skill))
+  expect under == [:count, :add, :place, :carry, :times]
 }

@@ -11,6 +11,9 @@ pub fn Slate.is_wrong(self) -> Bool {
   @working is some(written) and written.answer != @problem.true_answer()
 }
 
+// A sum that's left unanswered is neither right nor wrong.
+pub fn Slate.is_right(self) -> Bool { @working is not none and not @is_wrong() }
+
 // The slate shows a problem in this skill, worked with this child's own flaws and no others, or
 // left unanswered if the child has no method.
 pub spec fn Slate.is_work_of(self, child: Mind, skill: Skill) -> Bool {

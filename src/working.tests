@@ -111,6 +111,16 @@ test inherited_flaws {
   :fractions => "from-zero tail-off"
 }
 
+test "a flaw is said to show in just the skills whose sums it spoils" {
+  skill = each(Skill.all)
+  var rng = random.new(1)
+  drawn = List.filled_by(500, _ => draw(skill, edit rng))
+  for flaw in Flaw.all {
+    expect flaw.can_show_in(skill)
+      == drawn.any(problem => work(problem, [flaw]).answer != problem.true_answer())
+  }
+}
+
 test "a flaw stays hidden where the problem doesn't touch it" {
   expect work(:subtract_columns(58, 32), [:upside_down]).answer == :whole(26)
   expect work(:add_columns(41, 38), [:wrong_carry]).answer == :whole(79)
