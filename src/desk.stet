@@ -73,10 +73,12 @@ pub fn chart_heading() -> Text {
   " ".repeat(9) + Skill.all.map(skill => " {skill.name[..3]}").join("")
 }
 
+pub fn chart_label(child: Child) -> Text {
+  child.first_name.pad_end(6) + "{child.age} ".pad_start(3)
+}
+
 pub fn chart_row(child: Child, symbols: [Str]) -> Text {
-  child.first_name.pad_end(6)
-    + "{child.age} ".pad_start(3)
-    + symbols.map(symbol => "  {symbol} ").join("")
+  chart_label(child) + symbols.map(symbol => "  {symbol} ").join("")
 }
 
 pub fn chart_key() -> Text {

@@ -4,8 +4,13 @@ import ./almanac { Day }
 import ./logbook { Entry }
 import ./skills { Skill }
 import ./slate { Slate }
+import ./roster { Child }
 
 pub data Doubt { skill: Skill, day: Day, slate: Slate }
+
+pub fn Doubt.sentence(self, child: Child) -> Text {
+  "{child.first_name} went wrong in {@skill.name} on day {@day}."
+}
 
 fn wrong_slate(entry: Entry) -> Slate? {
   match entry.event {

@@ -160,7 +160,8 @@ fn Game.obey(edit self, order: Order) -> List<Text> {
     :room => desk.room(@school, @seating)
     :slates(children) => desk.slates(children, @school)
     :register => desk.register(@school, @seating)
-    :log(children) => log_pages.pages(children, @logbook)
+    :log(some(children)) => log_pages.pages(children, @logbook)
+    :log(none) => log_pages.chart(@logbook, @school)
     :book(some(skill)) => desk.page(skill)
     :book(none) => desk.contents()
     :almanac => desk.almanac(@school)

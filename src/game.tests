@@ -18,6 +18,7 @@ test "looking around doesn't change the year" {
       _ = curious.hear(line)
     }
 
+    for line in ["log", "log wrens robins swifts plovers"] { _ = curious.hear(line) }
     expect curious.hear("next") == brisk.hear("next")
   }
 }

@@ -1,10 +1,13 @@
 // How the log book reads.
 import ./chalk { draw_slates }
-import ./doubts { open_doubts }
+import ./desk { chart_heading, chart_label }
+import ./doubts { Doubt, doubt_in, open_doubts }
 import ./logbook { Entry, Event, Logbook, Sum }
-import ./prose { hanging, names }
+import ./prose { hanging, names, paragraph }
 import ./pupil { Reaction }
 import ./roster { Child }
+import ./school { School }
+import ./skills { Skill }
 
 table face(reaction: Reaction) -> Str {
   :follows => "followed"
@@ -54,4 +57,73 @@ fn page_lines(child: Child, page: [Entry]) -> List<Text> {
 pub fn pages(children: [Child], logbook: Logbook) -> List<Text> {
   if children.is_empty() { return ["Nobody sits there."] }
   children.flat_map(child => page_lines(child, logbook.page(child)))
+}
+
+fn seemed_sure(skill: Skill, page: [Entry]) -> Bool {
+  for entry in reverse page {
+    if entry.skill != skill { continue }
+    match entry.event {
+      :lesson(reaction) => return reaction == :bored
+      :sum(sum) => return sum.slate.is_right() and sum.has_doodle
+      :quiz(_, _) | :cured(_) => return false
+      :not_theirs(_) | :missed(_) | :tutoring(_) | :away => {}
+    }
+  }
+
+  false
+}
+
+// A count and its flag, four columns wide.
+fn tally(skill: Skill, page: [Entry]) -> Text {
+  sittings =
+    page.count(entry => entry.skill == skill and entry.event is :lesson(_) | :sum(_) | :tutoring(_))
+  count = if sittings == 0 { "." } else { "{sittings}" }
+  flag = if doubt_in(skill, page) is not none {
+    "!"
+  } else if seemed_sure(skill, page) {
+    "*"
+  } else {
+    " "
+  }
+
+  count.pad_start(3) + flag
+}
+
+fn doubt_lines(child: Child, doubt: Doubt, page: [Entry]) -> List<Text> {
+  tutored = Child.all.filter(
+    pupil => page.any(
+      entry => entry.skill == doubt.skill and entry.event is :tutoring(pupils) and pupils.has(pupil)
+    )
+  )
+  history = if tutored.is_empty() { "" } else { " Has tutored {names(tutored)} in it." }
+  paragraph(doubt.sentence(child) + history, "  ")
+}
+
+fn doubt_list(logbook: Logbook) -> List<Text> {
+  lines = Child.all.flat_map(child => {
+    page = logbook.page(child)
+    open_doubts(page).flat_map(doubt => doubt_lines(child, doubt, page))
+  })
+
+  if lines.is_empty() { ["Nobody is in doubt."] } else { ["In doubt:"] + lines }
+}
+
+const key: List<Text> = [
+  "Each number counts lessons and afternoons.",
+  "# mastered in the register  * seemed sure  ! in doubt",
+]
+
+pub fn chart(logbook: Logbook, school: School) -> List<Text> {
+  var lines: List<Text> = [chart_heading()]
+  for child in Child.all {
+    var row = chart_label(child)
+    for skill in Skill.all {
+      is_mastered = school.record(child).mark(skill) == :mastered
+      row.add(if is_mastered { "  # " } else { tally(skill, logbook.page(child)) })
+    }
+
+    lines.push(row.trim_end())
+  }
+
+  lines + key + doubt_list(logbook)
 }

@@ -239,3 +239,170 @@ test "a doubt keeps a quiz's last wrong slate, until a later one takes its place
     +- WRONG: it's 63 -------+ +- WRONG: it's 188 ------+
     """
 }
+
+test "help lists the log among the free orders" {
+  var game = Game(7)
+  expect game.play(["help"]).lines()[11..14] == [
+    "  register             what your quizzes have shown",
+    "  log [WHO]            what you've seen so far, of everyone or of each child",
+    "  book [SKILL]         the skills, or the usual mistakes in one",
+  ]
+}
+
+test "the chart begins blank" {
+  var game = Game(7)
+  expect game.play(["log"]) == """
+              cou add sub pla car bor tim mul div fra
+    Ada    6   .   .   .   .   .   .   .   .   .   .
+    Ben    6   .   .   .   .   .   .   .   .   .   .
+    Cora   7   .   .   .   .   .   .   .   .   .   .
+    Davy   7   .   .   .   .   .   .   .   .   .   .
+    Elsie  8   .   .   .   .   .   .   .   .   .   .
+    Finn   8   .   .   .   .   .   .   .   .   .   .
+    Greta  9   .   .   .   .   .   .   .   .   .   .
+    Hugh   9   .   .   .   .   .   .   .   .   .   .
+    Ivy   10   .   .   .   .   .   .   .   .   .   .
+    Jonah 10   .   .   .   .   .   .   .   .   .   .
+    Kit   11   .   .   .   .   .   .   .   .   .   .
+    Lena  11   .   .   .   .   .   .   .   .   .   .
+    Milo  12   .   .   .   .   .   .   .   .   .   .
+    Nell  12   .   .   .   .   .   .   .   .   .   .
+    Otto  13   .   .   .   .   .   .   .   .   .   .
+    Each number counts lessons and afternoons.
+    # mastered in the register  * seemed sure  ! in doubt
+    Nobody is in doubt.
+    """
+}
+
+test "the chart shows who has mastered a skill, who seemed sure and who is in doubt" {
+  var game = Game(7)
+  _ = game.play(["teach wrens count", "teach robins add", "quiz plovers subtract"])
+  expect game.play(["tutor robins nell", "next", "log"]) == """
+              cou add sub pla car bor tim mul div fra
+    Ada    6   2   .   .   .   .   .   .   .   .   .
+    Ben    6   2   .   .   .   .   .   .   .   .   .
+    Cora   7   2*  .   .   .   .   .   .   .   .   .
+    Davy   7   2!  .   .   .   .   .   .   .   .   .
+    Elsie  8   .   1   1   .   .   .   .   .   .   .
+    Finn   8   .   1   1   .   .   .   .   .   .   .
+    Greta  9   .   1*  1*  .   .   .   .   .   .   .
+    Hugh   9   .   1   1   .   .   .   .   .   .   .
+    Ivy   10   .   .   .   .   1   .   .   .   .   .
+    Jonah 10   .   .   .   .   1   .   .   .   .   .
+    Kit   11   .   .   .   .   1   .   .   .   .   .
+    Lena  11   .   .   .   .   1!  .   .   .   .   .
+    Milo  12   #   .   #   .   .   .   1!  .   .   .
+    Nell  12   #   .   #   .   .   .   .   .   .   .
+    Otto  13   #   .   #   .   .   .   1   .   .   .
+    Each number counts lessons and afternoons.
+    # mastered in the register  * seemed sure  ! in doubt
+    In doubt:
+      Davy went wrong in count on day 1.
+      Lena went wrong in carry on day 1.
+      Milo went wrong in times on day 1.
+    """
+}
+
+test "the chart counts nothing that a child missed" {
+  var game = Game(7)
+  _ = game.play(["tutor robins nell", "next", "teach hugh ivy add", "teach wrens robins add"])
+  _ = game.play(["teach robins add", "quiz plovers times", "correct milo otto from-zero"])
+  expect game.play(["teach elsie count", "next", "log"]) == """
+              cou add sub pla car bor tim mul div fra
+    Ada    6   2   .   .   .   .   .   .   .   .   .
+    Ben    6   2   .   .   .   .   .   .   .   .   .
+    Cora   7   2*  .   .   .   .   .   .   .   .   .
+    Davy   7   2!  .   .   .   .   .   .   .   .   .
+    Elsie  8   .   1   2   .   .   .   .   .   .   .
+    Finn   8   .   1   2   .   .   .   .   .   .   .
+    Greta  9   .   1*  2*  .   .   .   .   .   .   .
+    Hugh   9   .   .   1   .   .   .   .   .   .   .
+    Ivy   10   .   .   .   .   1!  .   .   .   .   .
+    Jonah 10   .   .   .   .   2   .   .   .   .   .
+    Kit   11   .   .   .   .   2   .   .   .   .   .
+    Lena  11   .   .   .   .   2!  .   .   .   .   .
+    Milo  12   .   .   .   .   .   .   1   .   .   .
+    Nell  12   .   .   1   .   .   .   .   .   .   .
+    Otto  13   #   #   .   .   .   .   #   .   .   .
+    Each number counts lessons and afternoons.
+    # mastered in the register  * seemed sure  ! in doubt
+    In doubt:
+      Davy went wrong in count on day 2.
+      Ivy went wrong in carry on day 1.
+      Lena went wrong in carry on day 2.
+    """
+}
+
+test "a doubt is listed with all whom the child has tutored in that skill" {
+  var game = Game(3)
+  _ = game.play(["quiz otto times", "quiz otto multiply", "teach otto multiply"])
+  _ = game.play(["group terns otto", "set terns multiply", "next"])
+  _ = game.play(["group wrens robins swifts plovers terns", "set wrens times", "tutor wrens otto"])
+  expect game.play(["next", "log otto"]) == """
+    Otto, 13
+      Day 1   times      quiz: makes mistakes
+      Day 1   multiply   quiz: makes mistakes
+      Day 1   multiply   lesson: nodded
+      Day 1   multiply   alone: WRONG
+      Day 2   times      tutored Ada, Ben, Cora, Davy, Elsie, Greta, Hugh, Jonah,
+                         Lena and Milo
+    +- Day 1: times ---------+ +- Day 1: multiply ------+
+    | 7 x 9 = 47             | |            2           |
+    | 9 18 27 36 45 46 47    | |            4  7        |
+    |                        | |         x     4        |
+    |                        | |        --------        |
+    |                        | |            6  2        |
+    |                        | | 7 x 4 = 22             |
+    +- WRONG: it's 63 -------+ +- WRONG: it's 188 ------+
+    """
+  expect game.play(["log"]) == """
+              cou add sub pla car bor tim mul div fra
+    Ada    6   1   .   .   .   .   .   1!  .   .   .
+    Ben    6   1   .   .   .   .   .   1!  .   .   .
+    Cora   7   1*  .   .   .   .   .   1!  .   .   .
+    Davy   7   1!  .   .   .   .   .   1   .   .   .
+    Elsie  8   .   .   1   .   .   .   1   .   .   .
+    Finn   8   .   .   1   .   .   .   .   .   .   .
+    Greta  9   .   .   1*  .   .   .   1!  .   .   .
+    Hugh   9   .   .   1   .   .   .   1   .   .   .
+    Ivy   10   .   .   .   .   1!  .   .   .   .   .
+    Jonah 10   .   .   .   .   1   .   1   .   .   .
+    Kit   11   .   .   .   .   1   .   .   .   .   .
+    Lena  11   .   .   .   .   1*  .   1   .   .   .
+    Milo  12   .   .   .   .   .   .   2   .   .   .
+    Nell  12   .   .   .   .   .   .   1   .   .   .
+    Otto  13   .   .   .   .   .   .   1!  2!  .   .
+    Each number counts lessons and afternoons.
+    # mastered in the register  * seemed sure  ! in doubt
+    In doubt:
+      Ada went wrong in times on day 2.
+      Ben went wrong in times on day 2.
+      Cora went wrong in times on day 2.
+      Davy went wrong in count on day 1.
+      Greta went wrong in times on day 2.
+      Ivy went wrong in carry on day 1.
+      Otto went wrong in times on day 1. Has tutored Ada, Ben, Cora, Davy, Elsie,
+      Greta, Hugh, Jonah, Lena and Milo in it.
+      Otto went wrong in multiply on day 1.
+    """
+}
+
+fn Game.row_after(edit self, lines: [Str], child: Child) -> Text {
+  _ = @play(lines)
+  @respond("log")[1 + Int(child)]
+}
+
+test "a dot can take a flag, and a count of two figures grows to the left" {
+  var game = Game(1)
+  expect game.row_after(["quiz otto times"], :otto)
+    == "Otto  13   .   .   .   .   .   .   .!  .   .   ."
+  expect game.row_after(["next"; 10], :cora).starts_with("Cora   7  10*  .   .")
+}
+
+test "a star outlasts tutoring and a correction that wasn't needed, but a # stands alone" {
+  var game = Game(7)
+  orders = ["teach cora count", "correct cora twins", "tutor wrens cora", "next"]
+  expect game.row_after(orders, :cora).starts_with("Cora   7   2*  .")
+  expect game.row_after(["quiz cora count", "teach cora count"], :cora)
+    .starts_with("Cora   7   #   .")
+}

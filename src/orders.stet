@@ -13,7 +13,7 @@ pub table Verb | operands: Str | purpose: Str {
   room         | ""            | "the groups, and who is away"
   slates       | "[WHO]"       | "the working of each child's last exercise"
   register     | ""            | "what your quizzes have shown"
-  log          | "WHO"         | "what you've seen so far of each child"
+  log          | "[WHO]"       | "what you've seen so far, of everyone or of each child"
   book         | "[SKILL]"     | "the skills, or the usual mistakes in one"
   almanac      | ""            | "who will be kept home, and when"
   help         | ""            | "this list"
@@ -33,7 +33,7 @@ pub type Order =
   | room
   | slates(List<Child>)
   | register
-  | log(List<Child>)
+  | log(List<Child>?)
   | book(Skill?)
   | almanac
   | help
@@ -114,7 +114,8 @@ pub fn parse(line: Str, seating: Seating) -> Order? {
     (:slates, 0) => :slates(Child.all)
     (:slates, _) => :slates(read_who(words[1..], seating))
     (:register, 0) => :register
-    (:log, 1..) => :log(read_who(words[1..], seating))
+    (:log, 0) => :log(none)
+    (:log, _) => :log(read_who(words[1..], seating))
     (:book, 0) => :book(none)
     (:book, 1) => :book(read_skill(words[1]))
     (:almanac, 0) => :almanac

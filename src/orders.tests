@@ -42,7 +42,7 @@ test "every name can be typed" {
 // Every word that the game knows, in each place where it can stand.
 fn full_orders() -> List<Text> {
   var lines: List<Text> = [
-    "room", "register", "almanac", "help", "next", "quit", "tutor wrens none",
+    "room", "register", "log", "almanac", "help", "next", "quit", "tutor wrens none",
   ]
   for who in child_names + group_names {
     lines += ["teach {who} add", "quiz {who} add", "correct {who} twins"]
