@@ -1,5 +1,7 @@
 // What the teacher can look at without spending any time.
 import ./chalk { draw_slates }
+import ./doubts { doubt_in }
+import ./logbook { Logbook }
 import ./orders { Verb }
 import ./paper { Mark }
 import ./prose { aligned, listed, names, paragraph }
@@ -29,12 +31,24 @@ pub fn help() -> List<Text> {
   ]
 }
 
-pub fn describe_group(group: Group, school: School, seating: Seating) -> List<Text> {
+fn tutor_warning(group: Group, seating: Seating, logbook: Logbook) -> List<Text> {
+  tutor = seating.tutor(group) else return []
+  doubt = doubt_in(seating.exercise(group), logbook.page(tutor)) else return []
+  paragraph(doubt.sentence(tutor), "  ")
+}
+
+pub fn describe_group(
+  group: Group,
+  school: School,
+  seating: Seating,
+  logbook: Logbook,
+) -> List<Text> {
   members = seating.members(group)
   tutor = seating.tutor(group)
   leader = if tutor is some(child) { "tutored by {child.first_name}" } else { "no tutor" }
   heading = "{group.title}: {seating.exercise(group).name}, {leader}"
-  if members.is_empty() { return ["{heading} (an empty table)"] }
+  warning = tutor_warning(group, seating, logbook)
+  if members.is_empty() { return ["{heading} (an empty table)"] + warning }
 
   seats = members.map(
     child => "{child.first_name} {child.age}{if school.is_away(child) { " (away)" } else { "" }}"
@@ -50,11 +64,11 @@ pub fn describe_group(group: Group, school: School, seating: Seating) -> List<Te
     }
   }
 
-  lines
+  lines + warning
 }
 
-pub fn room(school: School, seating: Seating) -> List<Text> {
-  Group.all.flat_map(group => describe_group(group, school, seating))
+pub fn room(school: School, seating: Seating, logbook: Logbook) -> List<Text> {
+  Group.all.flat_map(group => describe_group(group, school, seating, logbook))
 }
 
 pub fn slates(children: [Child], school: School) -> List<Text> {

@@ -10,7 +10,7 @@ test "the register shows only what a quiz has found" {
 test "a group says who won't heed its tutor" {
   var seating = Seating()
   seating.appoint(:plovers, :nell)
-  expect describe_group(:plovers, School(1), seating) == [
+  expect describe_group(:plovers, School(1), seating, Logbook()) == [
     "Plovers: times, tutored by Nell",
     "  Milo 12, Nell 12, Otto 13",
     "  Milo and Otto won't heed Nell. A pupil must be younger, and not a tutor.",
@@ -65,7 +65,7 @@ test "every page fits in 80 columns" {
   var school = School(1)
   school.end_day(Seating())
   pages = help()
-    + room(school, Seating())
+    + room(school, Seating(), Logbook())
     + slates(Child.all, school)
     + register(school, Seating())
     + contents()

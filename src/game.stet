@@ -41,7 +41,7 @@ const welcome = """
 pub fn Game.opening(self) -> List<Text> {
   var lines: List<Text> = ["THE ONE ROOM SCHOOL (seed {@seed})", ""]
   for line in welcome.lines() { lines.push(line) }
-  lines + [""] + desk.room(@school, @seating) + [""] + scenes.morning(@school)
+  lines + [""] + desk.room(@school, @seating, @logbook) + [""] + scenes.morning(@school)
 }
 
 pub fn Game.prompt(self) -> Text {
@@ -95,7 +95,9 @@ fn Game.correct(edit self, called: [Child], flaw: Flaw) -> List<Text> {
   scenes.correction(flaw, outcomes) + @note_missing(called, flaw.skill, :correction)
 }
 
-fn Game.describe(self, group: Group) -> List<Text> { desk.describe_group(group, @school, @seating) }
+fn Game.describe(self, group: Group) -> List<Text> {
+  desk.describe_group(group, @school, @seating, @logbook)
+}
 
 fn Game.appoint(edit self, group: Group, tutor: Child) -> List<Text> {
   former = @seating.tutored_by(tutor)
@@ -157,7 +159,7 @@ fn Game.obey(edit self, order: Order) -> List<Text> {
       @seating.dismiss_tutor(group)
       @describe(group)
     }
-    :room => desk.room(@school, @seating)
+    :room => desk.room(@school, @seating, @logbook)
     :slates(children) => desk.slates(children, @school)
     :register => desk.register(@school, @seating)
     :log(some(children)) => log_pages.pages(children, @logbook)
