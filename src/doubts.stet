@@ -46,6 +46,21 @@ fn has_come_right(since: [Entry], skill: Skill) -> Bool {
 }
 
 pub fn doubt_in(skill: Skill, page: [Entry]) -> Doubt? {
+  // Nobody is doubted without a wrong sum in that skill, and it's their latest that's kept.
+  claim if result is some(doubt) {
+    doubt.skill == skill and any at in 0..page.size {
+      page[at].skill == skill
+        and page[at].day == doubt.day
+        and wrong_slate(page[at]) == doubt.slate
+        and every later in page[at + 1..] { later.skill != skill or wrong_slate(later) is none }
+    }
+  }
+
+  // Nothing that came before a wrong sum can excuse it.
+  claim if page.last() is some(entry) and entry.skill == skill and wrong_slate(entry) is not none {
+    result is not none
+  }
+
   at = try page.find_last_where(entry => entry.skill == skill and wrong_slate(entry) is not none)
   since = page[at + 1..]
   if since.any(entry => settles_at_once(entry, skill)) or has_come_right(since, skill) {

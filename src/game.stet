@@ -19,6 +19,11 @@ pub type Game {
   logbook: Logbook = Logbook(),
   has_quit: Bool = false,
 }
+  // The log credits nobody with anything on a day when they were away, and never gives a quiet
+  // child a face or a doodle.
+  claim every child: Child {
+    every entry in @logbook.page(child) { entry.could_be_seen(child, @school.almanac) }
+  }
 
 pub fn Game.new(seed: Int) -> Game { Game { seed, school: School(seed) } }
 
@@ -61,6 +66,8 @@ fn explain(refusal: Refusal) -> Text {
 }
 
 fn Game.note(edit self, child: Child, skill: Skill, take event: Event) {
+  proved require Entry { day: @school.day, skill, event }.could_be_seen(child, @school.almanac)
+
   @logbook.enter(child, Entry { day: @school.day, skill, event })
 }
 
@@ -121,6 +128,12 @@ fn Game.last_sum(self, child: Child, tutor: Child?) -> Event {
 
 // `present` is who was there on `day`, which the school has just ended.
 fn Game.home_time_entry(self, child: Child, day: Day, present: [Child]) -> Entry {
+  proved require every other: Child {
+    present.has(other) == not @school.almanac.is_away(other, day)
+  }
+
+  claim result.could_be_seen(child, @school.almanac)
+
   match @seating.activity(child, present) {
     :away => Entry { day, skill: @seating.exercise(@seating.group_of(child)), event: :away }
     :alone(skill) => Entry { day, skill, event: @last_sum(child, none) }
@@ -132,7 +145,14 @@ fn Game.home_time_entry(self, child: Child, day: Day, present: [Child]) -> Entry
 fn Game.end_day(edit self) -> List<Text> {
   (day, present) = (@school.day, @school.present())
   @school.end_day(@seating)
-  for child in Child.all { @logbook.enter(child, @home_time_entry(child, day, present)) }
+  for child in Child.all {
+    invariant every other: Child {
+      every entry in @logbook.page(other) { entry.could_be_seen(other, @school.almanac) }
+    }
+
+    @logbook.enter(child, @home_time_entry(child, day, present))
+  }
+
   evening = scenes.afternoon(@school, @seating, present)
   if @school.is_over { return evening + spring.report(@school.examination()) }
   evening + [""] + scenes.morning(@school)
@@ -141,6 +161,9 @@ fn Game.end_day(edit self) -> List<Text> {
 fn Game.obey(edit self, order: Order) -> List<Text> {
   // An order that's refused costs nothing.
   claim if fails { identical(self, old self) }
+
+  // Reading the log is never refused, and changes nothing.
+  claim if order is :log(_) { succeeds and identical(self, old self) }
 
   match order {
     :teach(called, skill) => @teach(called, skill)

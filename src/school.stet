@@ -51,6 +51,8 @@ pub type School {
       keeps_mastery((old self).pupil(child).mind, @pupil(child).mind)
     }
   }
+  // A quiet child never doodles.
+  claim every child in @doodlers { not child.is_quiet }
   // What each child knew on the first day is kept for the spring.
   claim @autumn_minds.size == @pupils.size
   claim every method { @autumn_minds == old @autumn_minds }
@@ -143,6 +145,13 @@ pub fn School.teach(edit self, called: [Child], skill: Skill) -> List<(Child, Re
     is_blamed_on(:muddled, (old self).pupil(child), @pupil(child))
   }
 
+  // Only those who are there show a face, and a quiet one just nods.
+  claim if succeeds {
+    every (child, reaction) in result {
+      not @is_away(child) and if child.is_quiet { reaction == :nods }
+    }
+  }
+
   bench = @call_up(called)
   var reactions = List<(Child, Reaction)>()
   for at, child in bench {
@@ -178,6 +187,13 @@ pub fn School.correct(edit self, called: [Child], flaw: Flaw) -> List<(Child, Bo
 
   // A mistake that's cured stays on record, so the spring report still says who handed it down.
   claim every child: Child { @pupil(child).mistakes == (old self).pupil(child).mistakes }
+
+  // Only those who are there answer, and each says truly whether the mistake was theirs.
+  claim if succeeds {
+    every (child, was_held) in result {
+      not @is_away(child) and was_held == (old self).pupil(child).mind.holds(flaw)
+    }
+  }
 
   bench = @call_up(called)
   var outcomes = List<(Child, Bool)>()
