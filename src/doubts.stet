@@ -2,9 +2,9 @@
 // the log, so a doubt can outlast its mistake, or be settled while the mistake lives on.
 import ./almanac { Day }
 import ./logbook { Entry }
+import ./roster { Child }
 import ./skills { Skill }
 import ./slate { Slate }
-import ./roster { Child }
 
 pub data Doubt { skill: Skill, day: Day, slate: Slate }
 

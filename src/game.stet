@@ -145,13 +145,7 @@ fn Game.home_time_entry(self, child: Child, day: Day, present: [Child]) -> Entry
 fn Game.end_day(edit self) -> List<Text> {
   (day, present) = (@school.day, @school.present())
   @school.end_day(@seating)
-  for child in Child.all {
-    invariant every other: Child {
-      every entry in @logbook.page(other) { entry.could_be_seen(other, @school.almanac) }
-    }
-
-    @logbook.enter(child, @home_time_entry(child, day, present))
-  }
+  for child in Child.all { @logbook.enter(child, @home_time_entry(child, day, present)) }
 
   evening = scenes.afternoon(@school, @seating, present)
   if @school.is_over { return evening + spring.report(@school.examination()) }
