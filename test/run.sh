@@ -4,11 +4,12 @@ set -eu
 
 for day in $(seq 20); do
   printf '%s\n' 'teach wrens add' 'quiz plovers borrow' 'correct plovers free-ten' \
-    'tutor robins nell' slates register next
+    'tutor robins nell' slates register log 'log wrens robins swifts plovers' next
 done > orders
 
 "$PROGRAM" --seed 7 < orders > first
 grep -q 'Day 20 of 20' first
+grep -q '^  Day 19  subtract   tutored Elsie, Finn, Greta and Hugh$' first
 grep -q '^Up to standard: [0-9]* of 15' first
 
 # The seed decides the year.
