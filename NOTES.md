@@ -1,31 +1,30 @@
 # Notes
 
 ## Open questions
-The ticket for the log and its cases leave these open:
-- Can a `#` in the log's chart take a `*`? Here it stands alone, since the register knows more than "seemed sure".
-- Is a correction that's `not theirs` a "cure", which would take a `*` away? Here it isn't, and the `*` stays.
-- Is an afternoon spent tutoring others a "tutored afternoon", toward settling the tutor's own doubt? Here it isn't, since explaining only drives a mistake in.
+- Should a year that's saved partway through a morning resume with three hours? The ticket for saving says "the prompt for the morning's three hours", but it also keeps what the spent hours taught. Saving and resuming would then give any number of hours in one day, against rule 5. So here a year resumes with the hours that were left at the `save`. That's three if none was spent, as in all of the ticket's cases.
 
-The owner has answered five earlier ones:
+The owner has answered these earlier ones:
 - Each mistake leaves a slate of its own (rule 9).
 - A wrong table shows in division and fractions. No other mistake spreads further than the list below says, and counting back stays a chant of its own.
 - A quiz or the examination needn't always expose a mistake. "Shaky" is the honest mark for a child who was lucky or slow.
 - Children don't forget (rule 7).
-- A year isn't saved. Until that's asked for, the game touches no files.
 
 ## Rules that must always hold
 1. A child can't master a skill without its foundations.
 2. Everything that a child chalks, the answer and the working alike, comes from applying their own misunderstandings to the problem shown. Nobody makes a random slip.
 3. Tutors pass on only what they themselves believe, only in the skill that's set, and make a pupil no surer of it than they are.
 4. An absent pupil learns nothing that day.
-5. The teacher has three hours a day, and an order that's refused costs nothing and leaves no entry in the log.
+5. The teacher has three hours a day, however often it's saved and resumed. An order that's refused costs nothing and leaves no entry in the log.
 6. The register and the examination never credit a child with a skill that the child hasn't mastered.
 7. A mastered skill is never lost.
 8. The spring report blames a tutor or a lesson only for a mistake that the child picked up there.
 9. Two children who each hold just one mistake, and not the same one, never leave the same wrong slate for any sum that can be set.
-10. The same seed and orders set the same sums, and every child learns and passes the same. A change to what slates show mustn't alter a seed's year, and nor must keeping or reading the log.
+10. The same seed and orders set the same sums, and every child learns and passes the same. A change to what slates show mustn't alter a seed's year, and nor must keeping or reading the log, or stopping and resuming.
 11. The log tells only what happened and what the teacher could see. It never gives away a hidden mind, a quiet child's least of all.
 12. The log never credits a child with a lesson, quiz, cure or afternoon on a day when they were away.
+13. Nothing is lost between saving and resuming: no skill, mistake, mark or log entry, nor who caught what from whom.
+14. Saving changes nothing in the year that's being played.
+15. A save that fails leaves the earlier one whole.
 
 ## Other rules that a player would notice
 - A child is up to standard on passing as many papers as their age less three, in any skills.
@@ -49,10 +48,11 @@ The owner has answered five earlier ones:
 - A wrong sum, in a quiz or at home time, puts a child in doubt in that skill. The doubt keeps the latest wrong slate and its day. An unanswered sum is neither wrong nor right.
 - A cure settles a doubt in each skill where that mistake can show, whichever mistake spoiled the slate.
 - `followed`, `knew it`, "nearly there" and "mastered" settle a doubt in that skill, and in all that it rests on.
-- A second right home-time sum running in a skill settles a doubt in it, if by then the child has had a lesson in it or been tutored in it. All three come after the wrong sum, and the help may be as late as the second sum's own afternoon. Nothing else settles a doubt.
-- The log's chart counts lessons attended and afternoons in school, tutoring included. A count of two figures grows to the left, and a dot can take a `!`. A `*` goes by the latest lesson, quiz, cure or sum that's entered under that skill.
+- A second right home-time sum running in a skill settles a doubt in it, if by then the child has had a lesson in it or been tutored in it. All three come after the wrong sum, and the help may be as late as the second sum's own afternoon. Tutoring others isn't such help. Nothing else settles a doubt.
+- The log's chart counts lessons attended and afternoons in school, tutoring included. A count of two figures grows to the left, and a dot can take a `!`. A `*` goes by the latest lesson, quiz, cure or sum that's entered under that skill, and `not theirs` isn't a cure. A `#` takes no `*`.
 - Those whom a child in doubt has tutored are named once each, youngest first, whether it was before the wrong sum or after.
 - A table's description ends with a warning if its tutor is in doubt in its exercise, even if the table is empty or the tutor is away. The tutor still serves.
 - The spring report traces a mistake that's still believed to where the child last picked it up.
 - In an order, capitals don't matter, and words are parted by commas or any kind of space. As a tutor, `n` is Nell and `no` is none.
-- The end of input ends the game, as `quit` does, with no examination.
+- The end of input ends the game, as `quit` does, with no examination and no save.
+- A save that's been damaged, or can't be read, is refused like one that's cut short.
