@@ -21,7 +21,7 @@ pub type Game {
 }
   // The log credits nobody with anything on a day when they were away, and never gives a quiet
   // child a face or a doodle.
-  claim every child: Child {
+  claim every child in Child.all {
     every entry in @logbook.page(child) { entry.could_be_seen(child, @school.almanac) }
   }
 

@@ -20,13 +20,13 @@ pub spec fn Belief.is_within(self, other: Belief) -> Bool {
 
 pub type Mind { beliefs: [Belief; 10] }
   // A child can't master a skill without its foundations.
-  claim every skill: Skill, foundation: Skill {
-    if @has_mastered(skill) and skill.foundations.has(foundation) { @has_mastered(foundation) }
+  claim every skill in Skill.all, foundation in skill.foundations {
+    if @beliefs[Int(skill)].is_mastery() { @beliefs[Int(foundation)].is_mastery() }
   }
   // Nor get more than part of the way there.
-  claim every skill: Skill, foundation: Skill {
-    if skill.foundations.has(foundation) and not @has_mastered(foundation) {
-      @belief(skill).method != :sound or @belief(skill).firmness <= unfounded_limit
+  claim every skill in Skill.all, foundation in skill.foundations {
+    if not @beliefs[Int(foundation)].is_mastery() {
+      @beliefs[Int(skill)].method != :sound or @beliefs[Int(skill)].firmness <= unfounded_limit
     }
   }
   // A mastered skill is never lost.

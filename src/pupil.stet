@@ -42,7 +42,7 @@ pub type Pupil {
   quickness: Quickness,
 }
   // The spring report can say where every flaw came from.
-  claim every flaw: Flaw {
+  claim every flaw in Flaw.all {
     if @mind.holds(flaw) { @mistakes.any(mistake => mistake.flaw == flaw) }
   }
   claim every method { keeps_mastery(old @mind, @mind) }

@@ -12,7 +12,7 @@ pub fn Record.mark(self, skill: Skill) -> Mark? { @marks[Int(skill)] }
 
 // It credits the child with no skill that they haven't mastered.
 pub spec fn Record.is_true_of(self, child: Mind) -> Bool {
-  every skill: Skill {
+  every skill in Skill.all {
     if @mark(skill) == :mastered { child.has_mastered(skill) }
   }
 }

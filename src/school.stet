@@ -36,7 +36,7 @@ pub type School {
   rng: Rng,
 } where pupils.size == 15 and register.size == 15
   // The register never credits a child with a skill that they haven't mastered.
-  claim every child: Child { @register[Int(child)].is_true_of(@pupils[Int(child)].mind) }
+  claim every child in Child.all { @register[Int(child)].is_true_of(@pupils[Int(child)].mind) }
   // An absent pupil learns nothing that day, whatever goes on in the school.
   claim every method {
     every child: Child {

@@ -25,7 +25,7 @@ pub type Seating { groups: List<Group>, exercises: List<Skill>, tutors: List<Chi
   claim @groups.size == Child.all.size
   claim @exercises.size == Group.all.size and @tutors.size == Group.all.size
   // A tutor has one group.
-  claim every one: Group, other: Group {
+  claim every one in Group.all, other in Group.all {
     if @tutors[Int(one)] is not none and @tutors[Int(one)] == @tutors[Int(other)] { one == other }
   }
 
