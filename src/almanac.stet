@@ -1,4 +1,5 @@
 // The school year, and who is kept at home when. It's all known from the first day.
+import bytes { Bytes }
 import random { Rng }
 import ./roster { Child, Farm }
 
@@ -35,6 +36,9 @@ fn Absence.takes(self, child: Child) -> Bool {
 pub fn Absence.children(self) -> List<Child> { Child.all.filter(child => @takes(child)) }
 
 pub type Almanac { pub readonly absences: List<Absence> }
+
+pub Almanac is Bytes
+claim every almanac: Almanac { bytes.try_decode<Almanac>(bytes.encode(almanac)) == almanac }
 
 // The farms take their turns in a shuffled ring, so that none has all the bad luck.
 pub fn Almanac.new(edit rng: Rng) -> Almanac {

@@ -1,4 +1,5 @@
 // Turns each line that the player types into the lines to print.
+import bytes { Bytes }
 import ./almanac { Day, last_day }
 import ./desk
 import ./log_pages
@@ -24,6 +25,8 @@ pub type Game {
   claim every child in Child.all {
     every entry in @logbook.page(child) { entry.could_be_seen(child, @school.almanac) }
   }
+
+pub Game is Bytes { is_saved = true }
 
 pub fn Game.new(seed: Int) -> Game { Game { seed, school: School(seed) } }
 

@@ -1,4 +1,5 @@
 // What the teacher has seen of each child, in the order it happened.
+import bytes { Bytes }
 import ./almanac { Almanac, Day }
 import ./paper { Mark }
 import ./pupil { Reaction }
@@ -54,6 +55,9 @@ pub type Logbook { pages: List<List<Entry>> }
       kept.size <= @page(child).size and @page(child)[..kept.size] == kept
     }
   }
+
+pub Logbook is Bytes
+claim every logbook: Logbook { bytes.try_decode<Logbook>(bytes.encode(logbook)) == logbook }
 
 pub fn Logbook.new() -> Logbook {
   Logbook { pages: List.filled(Child.all.size, List<Entry>()) }

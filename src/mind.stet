@@ -1,4 +1,5 @@
 // What one child believes, and every way in which that can change.
+import bytes { Bytes }
 import ./skills { Flaw, Skill }
 
 pub const mastery = 100
@@ -31,6 +32,9 @@ pub type Mind { beliefs: [Belief; 10] }
   }
   // A mastered skill is never lost.
   claim every method { keeps_mastery(old self, self) }
+
+pub Mind is Bytes
+claim every mind: Mind { bytes.try_decode<Mind>(bytes.encode(mind)) == mind }
 
 pub spec fn keeps_mastery(before: Mind, after: Mind) -> Bool {
   every skill: Skill {

@@ -1,4 +1,5 @@
 // How a child fares in a lesson, with a tutor or alone. The game's luck and pace are all here.
+import bytes { Bytes }
 import random { Rng }
 import ./mind {
   Firmness, Mind, changes_only, is_corrected, is_drawn_toward, is_driven_in, is_limited_by_tutor,
@@ -46,6 +47,9 @@ pub type Pupil {
     if @mind.holds(flaw) { @mistakes.any(mistake => mistake.flaw == flaw) }
   }
   claim every method { keeps_mastery(old @mind, @mind) }
+
+pub Pupil is Bytes
+claim every pupil: Pupil { bytes.try_decode<Pupil>(bytes.encode(pupil)) == pupil }
 
 spec fn Mistake.is_new(self, before: Mind, after: Mind, origin: Origin) -> Bool {
   @origin == origin and after.holds(@flaw) and not before.holds(@flaw)

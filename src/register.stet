@@ -1,10 +1,14 @@
 // What the teacher has found out by quizzes. Any mark but "mastered" can be out of date.
+import bytes { Bytes }
 import ./mind { Mind }
 import ./paper { Mark }
 import ./skills { Skill }
 
 // One child's line in the register. A skill that has never been quizzed has no mark.
 pub type Record { marks: [Mark?; 10] }
+
+pub Record is Bytes
+claim every record: Record { bytes.try_decode<Record>(bytes.encode(record)) == record }
 
 pub fn Record.new() -> Record { Record { marks: [none; 10] } }
 

@@ -1,5 +1,6 @@
 // The whole state of a year. Mornings are the teacher's three hours, and afternoons are seat work.
 // The children's minds are private to this module, so no report can peek at them before spring.
+import bytes { Bytes }
 import random { Rng }
 import ./almanac { Almanac, Day, last_day }
 import ./exam { Outcome, examine }
@@ -64,6 +65,10 @@ pub type School {
       @day == old @day + 1 and @hours_left == 3
     }
   }
+
+// Its parts are proved to read back. The whole is only tested, since the prover can't show that of
+// an Rng.
+pub School is Bytes
 
 pub fn School.new(seed: Int) -> School {
   claim result.day == 1 and result.hours_left == 3

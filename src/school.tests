@@ -232,3 +232,17 @@ test "through a haphazard year, slates, register and examination tell the truth"
     }
   }
 }
+
+test "a school reads back from its bytes, with the same luck to come" (seed: Int, skill: Skill) {
+  var school = School(seed), seating = Seating()
+  seating.appoint(:robins, :nell)
+  for _ in 0..3 { school.end_day(seating) }
+  _ = school.quiz([:milo, :nell, :otto], skill)
+
+  var read_back = bytes.try_decode<School>(bytes.encode(school)) else panic("it can't be read")
+  expect (read_back.day, read_back.hours_left, read_back.is_over) == (4, 2, false)
+  expect read_back.pupils == school.pupils and read_back.autumn_minds == school.autumn_minds
+  expect read_back.slates == school.slates and read_back.doodlers == school.doodlers
+  expect read_back.register == school.register and read_back.almanac == school.almanac
+  for _ in 0..4 { expect read_back.rng.next() == school.rng.next() }
+}

@@ -1,4 +1,5 @@
 // The standing orders for the afternoons: who sits where, at what exercise, under which tutor.
+import bytes { Bytes }
 import ./roster { Child }
 import ./skills { Skill }
 
@@ -28,6 +29,9 @@ pub type Seating { groups: List<Group>, exercises: List<Skill>, tutors: List<Chi
   claim every one in Group.all, other in Group.all {
     if @tutors[Int(one)] is not none and @tutors[Int(one)] == @tutors[Int(other)] { one == other }
   }
+
+pub Seating is Bytes
+claim every seating: Seating { bytes.try_decode<Seating>(bytes.encode(seating)) == seating }
 
 // As the last teacher left it: by age, and with no tutors.
 pub fn Seating.new() -> Seating {

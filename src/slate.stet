@@ -1,4 +1,5 @@
-// One child's attempt at one problem. Only `attempt` can write on a slate.
+// One child's attempt at one problem. Only `attempt` can write on a new slate.
+import bytes { Bytes }
 import ./mind { Mind }
 import ./problems { Problem }
 import ./skills { Flaw, Skill }
@@ -6,6 +7,9 @@ import ./working { Working, is_sound_in, work }
 
 // A child who has no method copies the problem, and leaves it at that.
 pub type Slate { pub readonly problem: Problem, pub readonly working: Working? }
+
+pub Slate is Bytes
+claim every slate: Slate { bytes.try_decode<Slate>(bytes.encode(slate)) == slate }
 
 pub fn Slate.is_wrong(self) -> Bool {
   @working is some(written) and written.answer != @problem.true_answer()
