@@ -61,6 +61,33 @@ test "the almanac says whom each season takes" {
   ]
 }
 
+test "help lists every order" {
+  expect help().join("\n") == """
+    These take an hour, with up to 6 children on the bench:
+      teach WHO SKILL      give a lesson; the fewer, the faster
+      quiz WHO SKILL       find out where they stand, for the register
+      correct WHO MISTAKE  cure a mistake at once, if you name the right one
+    These are free, and stand for every afternoon until you change them:
+      group GROUP WHO      move children into a group
+      set GROUP SKILL      set a group's exercise
+      tutor GROUP CHILD    put an older child in charge, or 'none'
+    Looking is free too:
+      room                 the groups, and who is away
+      slates [WHO]         the working of each child's last exercise
+      register             what your quizzes have shown
+      log [WHO]            what you've seen so far, of everyone or of each child
+      book [SKILL]         the skills, or the usual mistakes in one
+      almanac              who will be kept home, and when
+      help                 this list
+    When you're done:
+      next                 let the afternoon run, and end the day
+      save                 keep the year, to take up again with --resume
+      quit                 leave the valley, without saving
+    WHO is any mix of children and groups, as in 'teach wrens elsie add'.
+    Words can be cut short, and a name needs only its initial: 'te w e add'.
+    """
+}
+
 test "every page fits in 80 columns" {
   var school = School(1)
   school.end_day(Seating())

@@ -7,6 +7,7 @@ import ./logbook { Entry, Event, Hour, Logbook, Sum }
 import ./orders { Misread, Order, parse }
 import ./prose { names, paragraph }
 import ./roster { Child }
+import ./save_file
 import ./scenes
 import ./school { Refusal, School, bench_seats }
 import ./seating { Group, Seating }
@@ -155,12 +156,21 @@ fn Game.end_day(edit self) -> List<Text> {
   evening + [""] + scenes.morning(@school)
 }
 
+fn Game.save(self) -> Text {
+  save_file.write(bytes.encode(self)) catch _ { return "The year couldn't be saved." }
+  "Day {@school.day} is saved. Start with --resume to take it up again."
+}
+
 fn Game.obey(edit self, order: Order) -> List<Text> {
   // An order that's refused costs nothing.
   claim if fails { identical(self, old self) }
 
   // Reading the log is never refused, and changes nothing.
   claim if order is :log(_) { succeeds and identical(self, old self) }
+
+  // The same goes for saving, whether or not the file can be written. No other order saves.
+  claim if order is :save { succeeds and identical(self, old self) }
+  claim if order is not :save { save_file.write never called }
 
   match order {
     :teach(called, skill) => @teach(called, skill)
@@ -189,6 +199,7 @@ fn Game.obey(edit self, order: Order) -> List<Text> {
     :almanac => desk.almanac(@school)
     :help => desk.help()
     :next => @end_day()
+    :save => [@save()]
     :quit => {
       @has_quit = true
       ["You bank the stove, and lock the door behind you."]

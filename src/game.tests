@@ -1,4 +1,7 @@
+import system { FakeDisk }
 import ./skills { Flaw, Skill }
+
+with Fs, Disk, FileInfo, FileControl = FakeDisk.new()
 
 fn Game.hear(edit self, line: Str) -> Text { @respond(line).join("\n") }
 

@@ -18,7 +18,8 @@ pub table Verb | operands: Str | purpose: Str {
   almanac      | ""            | "who will be kept home, and when"
   help         | ""            | "this list"
   next         | ""            | "let the afternoon run, and end the day"
-  quit         | ""            | "leave the valley (the year isn't saved)"
+  save         | ""            | "keep the year, to take up again with --resume"
+  quit         | ""            | "leave the valley, without saving"
 }
 
 pub fn Verb.usage(self) -> Text { "{@name} {@operands}".trim() }
@@ -38,6 +39,7 @@ pub type Order =
   | almanac
   | help
   | next
+  | save
   | quit
 
 pub data Misread { message: Text }
@@ -121,6 +123,7 @@ pub fn parse(line: Str, seating: Seating) -> Order? {
     (:almanac, 0) => :almanac
     (:help, _) => :help
     (:next, 0) => :next
+    (:save, 0) => :save
     (:quit, 0) => :quit
     else => fail Misread { message: "Write it like this: {verb.usage()}" }
   }

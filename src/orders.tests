@@ -19,6 +19,7 @@ test "orders in full" {
 test "short words, capitals, commas and repeats" {
   expect typed("QUIZ o,Ada, p  bor") == :quiz([:ada, :milo, :nell, :otto], :borrow)
   expect typed("n") == :next
+  expect typed("SA") == :save
 }
 
 test "'none' can be cut short, though its initial is Nell's" {
@@ -42,7 +43,7 @@ test "every name can be typed" {
 // Every word that the game knows, in each place where it can stand.
 fn full_orders() -> List<Text> {
   var lines: List<Text> = [
-    "room", "register", "log", "almanac", "help", "next", "quit", "tutor wrens none",
+    "room", "register", "log", "almanac", "help", "next", "save", "quit", "tutor wrens none",
   ]
   for who in child_names + group_names {
     lines += ["teach {who} add", "quiz {who} add", "correct {who} twins"]
