@@ -7,7 +7,7 @@ import ./logbook { Entry, Event, Hour, Logbook, Sum }
 import ./orders { Misread, Order, parse }
 import ./prose { names, paragraph }
 import ./roster { Child }
-import ./save_file
+import ./save_file { NotASavedYear }
 import ./scenes
 import ./school { Refusal, School, bench_seats }
 import ./seating { Group, Seating }
@@ -31,9 +31,17 @@ pub Game is Bytes { is_saved = true }
 
 pub fn Game.new(seed: Int) -> Game { Game { seed, school: School(seed) } }
 
+// The year goes on with the hours that it had left. A fresh three would let a player teach all day,
+// by saving and resuming.
+pub fn Game.resume() -> Game {
+  claim never uses files except [files.read]
+
+  bytes.try_decode<Game>(save_file.read()) else fail NotASavedYear {}
+}
+
 pub fn Game.is_over(self) -> Bool { @has_quit or @school.is_over }
 
-const welcome = """
+pub const welcome = """
   You are the new teacher: fifteen children, one pair of hands, and {last_day} school
   days until the inspector examines them in arithmetic. He expects three skills
   of a six-year-old, and one more for each year after that.
@@ -47,9 +55,11 @@ const welcome = """
   'next' to end the day. 'book' lists the skills, and 'help' all of the orders.
   """
 
-pub fn Game.opening(self) -> List<Text> {
+pub const welcome_back = "You unlock the door, and take up the year again."
+
+pub fn Game.opening(self, greeting: Str) -> List<Text> {
   var lines: List<Text> = ["THE ONE ROOM SCHOOL (seed {@seed})", ""]
-  for line in welcome.lines() { lines.push(line) }
+  for line in greeting.lines() { lines.push(line) }
   lines + [""] + desk.room(@school, @seating, @logbook) + [""] + scenes.morning(@school)
 }
 

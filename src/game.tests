@@ -277,3 +277,52 @@ test "any line at all gets an answer, unless it's blank" (verb: orders.Verb?, wo
   line = "{verb?.name else ""} {words.join(" ")}"
   expect game.respond(line).is_empty() == line.replace(",", "").is_blank()
 }
+
+test "saving and resuming gives back no hour that was spent" {
+  var game = Game(1)
+  for hours in ["3 hours", "2 hours", "1 hour"] {
+    expect game.prompt() == "[Day 1: {hours} left]"
+    for line in ["teach ada count", "save"] { _ = game.hear(line) }
+    game = Game.resume()
+  }
+
+  expect game.hear("teach ada count").starts_with("The morning is gone.")
+}
+
+fn DayPlan.orders(self) -> List<Text> {
+  [
+    "teach {@child.name} {@lesson.name}",
+    "group {@group.name} {@child.name}",
+    "correct {@group.name} {@flaw.word()}",
+    "set {@group.name} {@exercise.name}",
+    "quiz {@group.name} {@quiz.name}",
+    "tutor {@group.name} {@tutor.name}",
+    "next",
+  ]
+}
+
+test "a year that's resumed every day goes just like one that's never saved" (
+  seed: Int,
+  days: [(DayPlan, u8); 20],
+) {
+  set_time_limit(120s)
+  var resumed = Game(seed), unbroken = Game(seed)
+  for (plan, stop) in days {
+    lines = plan.orders()
+    for at, line in lines {
+      if at == Int(stop) % lines.size {
+        _ = resumed.hear("save")
+        resumed = Game.resume()
+        expect resumed.opening("") == unbroken.opening("")
+        for look in ["slates", "register", "log wrens robins swifts plovers quails terns"] {
+          expect resumed.hear(look) == unbroken.hear(look)
+        }
+      }
+
+      expect resumed.prompt() == unbroken.prompt()
+      expect resumed.hear(line) == unbroken.hear(line)
+    }
+  }
+
+  expect resumed.school.examination() == unbroken.school.examination()
+}

@@ -1,6 +1,6 @@
 // These tests run the real main on a simulated machine.
 import server/scenarios {
-  becomes_true, read_file, read_file_bytes, run_command, start_command, write_file,
+  CommandResult, becomes_true, read_file, read_file_bytes, run_command, start_command, write_file,
 }
 
 fn with_program(scene: fn()) { scenarios.run(main, autostart: false, scene) }
@@ -73,5 +73,57 @@ test "play goes on when a folder is in the way of the save" with scenarios {
 
       """)
     expect read_file("school.save/keep.txt") == "A folder is in the way.\n"
+  })
+}
+
+test "a file that's missing, cut short or not a saved year is refused by name" with scenarios {
+  with_program(() => {
+    missing = run_command("--resume", input: "next\n")
+    expect missing.exit_code == 1
+      and missing.stdout == ""
+      and missing.stderr.contains("school.save")
+
+    _ = run_command("--seed 7", input: "save\n")
+    whole = read_file_bytes("school.save") else panic("it was just saved")
+
+    // Four zeros are nothing, with the right checksum.
+    files: List<List<u8>> = [
+      [],
+      [0, 0, 0, 0],
+      copy whole[..whole.size - 1],
+      copy "Eggs, flour, chalk.\n".bytes,
+    ]
+    for file in files {
+      write_file("school.save", file)
+      expect run_command("--resume", input: "next\n") == CommandResult {
+        exit_code: 1,
+        stderr: "school: school.save is cut short, or isn't a saved year\n",
+      }
+
+      expect read_file_bytes("school.save") == file
+    }
+  })
+}
+
+test "a resumed year can't be given a seed" with scenarios {
+  arguments = each("--resume --seed 7", "--seed 7 --resume")
+  with_program(() => {
+    _ = run_command("--seed 7", input: "save\n")
+    run = run_command(arguments)
+    expect run.exit_code == 2 and run.stdout == ""
+  })
+}
+
+test "resuming leaves the file alone, so one save can be resumed many times" with scenarios {
+  with_program(() => {
+    begun = run_command("", input: "next\nsave\n")
+    saved = read_file_bytes("school.save")
+    rest = "next\n".repeat(19)
+    resumed = run_command("--resume", input: rest)
+    expect resumed.exit_code == 0 and resumed.stdout.contains("== The spring examination")
+    expect resumed.stdout.lines()[..3]
+      == [begun.stdout.lines()[0], "", "You unlock the door, and take up the year again."]
+    expect read_file_bytes("school.save") == saved
+    expect run_command("--resume", input: rest) == resumed
   })
 }
