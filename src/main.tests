@@ -1,6 +1,7 @@
 // These tests run the real main on a simulated machine.
 import server/scenarios {
-  CommandResult, becomes_true, read_file, read_file_bytes, run_command, start_command, write_file,
+  CommandResult, becomes_true, check_concurrent, read_file, read_file_bytes, run_command,
+  start_command, write_file,
 }
 
 fn with_program(scene: fn()) { scenarios.run(main, autostart: false, scene) }
@@ -125,5 +126,19 @@ test "resuming leaves the file alone, so one save can be resumed many times" wit
       == [begun.stdout.lines()[0], "", "You unlock the door, and take up the year again."]
     expect read_file_bytes("school.save") == saved
     expect run_command("--resume", input: rest) == resumed
+  })
+}
+
+test "two games in one folder can save, or save and resume, at the same time" with scenarios {
+  (other, input) = each(("--seed 3", "save\n"), ("--resume", "log\n"))
+  with_program(() => {
+    _ = run_command("--seed 1", input: "save\n")
+    check_concurrent(
+      "--seed 2",
+      other,
+      reads: ["--resume"],
+      first_input: "next\nsave\n",
+      second_input: input,
+    )
   })
 }

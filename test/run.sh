@@ -20,3 +20,10 @@ test "$(tail -n +2 first)" != "$(tail -n +2 other)"
 
 # Every line fits a plain terminal.
 awk 'length > 80 { print "too wide: " $0; exit 1 }' first other
+
+# A pipe in the way of the save doesn't hold up the game.
+mkdir blocked
+cd blocked
+mkfifo school.save
+echo save | timeout 20 "$PROGRAM" > replies
+grep -q "^The year couldn't be saved.$" replies
