@@ -142,3 +142,153 @@ test "two games in one folder can save, or save and resume, at the same time" wi
     )
   })
 }
+
+fn sitting(arguments: Str, orders: [Str]) -> Text {
+  run = run_command(arguments, input: orders.join("\n"))
+  expect run.exit_code == 0 and run.stderr == ""
+  run.stdout
+}
+
+test "a year goes on over three sittings, without what was done after each save" with scenarios {
+  with_program(() => {
+    _ = sitting("--seed 7", [
+      "quiz plovers subtract",
+      "teach wrens count",
+      "tutor robins nell",
+      "tutor quails lena",
+      "set quails carry",
+      "next",
+      "teach jonah kit carry",
+      "next",
+      "save",
+      "correct jonah lost-carry",
+      "next",
+      "quit",
+    ])
+    second = sitting("--resume", [
+      "register",
+      "slates jonah nell",
+      "log jonah nell",
+      "log",
+      "quiz jonah kit carry",
+      "next",
+      "group quails hugh ivy",
+      "SA",
+      "set quails add",
+    ])
+    expect second.contains("Nell  12   #   .   #   .   .   .   .   .   .   .       9  Plovers")
+    expect second.contains("| 4 + 9 = 13 ")
+    expect second.contains("""
+      Jonah, 10
+        Day 1   carry      alone: can't begin
+        Day 2   carry      lesson: followed
+        Day 2   carry      alone: right
+      Nell, 12
+        Day 1   subtract   quiz: mastered
+        Day 1   subtract   tutored Elsie, Finn, Greta and Hugh
+        Day 2   times      away
+      """)
+    expect second.contains("Day 4 is saved.")
+    expect sitting("--resume", ["next", "log ivy"]) == """
+      THE ONE ROOM SCHOOL (seed 7)
+
+      You unlock the door, and take up the year again.
+
+      Wrens: count, no tutor
+        Ada 6, Ben 6, Cora 7, Davy 7
+      Robins: subtract, tutored by Nell
+        Elsie 8 (away), Finn 8, Greta 9
+      Swifts: carry, no tutor
+        Jonah 10 (away), Kit 11, Lena 11
+      Plovers: times, no tutor
+        Milo 12, Nell 12, Otto 13 (away)
+      Quails: carry, tutored by Lena
+        Hugh 9, Ivy 10
+        Lena went wrong in carry on day 3.
+      Terns: borrow, no tutor (an empty table)
+
+      == Day 4 of 20, October ======================================================
+      Someone has left a windfall on your desk, bruise side down.
+      Away for the apple picking: Elsie, Jonah and Otto.
+
+      [Day 4: 3 hours left]
+      At home time, you glance at the last sum on each slate.
+      Wrens, at counting alone:
+        Ada    4 on from 49 = 53
+        Ben    5 on from 18 = 13  <- WRONG
+        Cora   4 on from 17 = 21  (drew a train)
+        Davy   4 on from 68 = 62  <- WRONG  (drew a horse)
+      Robins, at taking away with Nell:
+        Finn   12 - 4 = 8
+        Greta  12 - 6 = 6  (drew a fat pig)
+      Swifts, at carrying alone:
+        Kit    18 + 69 = 87
+      Plovers, at times tables alone:
+        Milo   3 x 5 = 15
+      Quails, at carrying with Lena:
+        Hugh   45 + 16 = 511  <- WRONG
+        Ivy    45 + 15 = 510  <- WRONG
+
+      == Day 5 of 20, October ======================================================
+      A wasp attends the first hour.
+      Away for the apple picking: Elsie, Jonah and Otto.
+      Tomorrow the potato lifting will take Finn, Greta, Ivy, Kit, Lena and Nell.
+
+      [Day 5: 3 hours left]
+      Ivy, 10
+        Day 1   carry      alone: can't begin
+        Day 2   carry      away
+        Day 3   carry      away
+        Day 4   carry      with Lena: WRONG
+      +- Day 4: carry ---------+
+      |                        |
+      |            4  5        |
+      |         +  1  5        |
+      |        --------        |
+      |         5  1  0        |
+      | 5 + 5 = 10             |
+      +- WRONG: it's 60 -------+
+
+      [Day 5: 3 hours left]
+
+      """
+  })
+}
+
+test "a year that's saved on its last day still tells who caught what from whom" with scenarios {
+  with_program(() => {
+    nine_days = "next\n".repeat(9)
+    _ = sitting("--seed 1", [
+      "quiz otto times",
+      "group terns ivy jonah kit lena",
+      "set terns times",
+      "tutor terns otto",
+      "next",
+      "teach wrens count",
+      nine_days,
+      "correct otto tail-off",
+      "tutor terns none",
+      nine_days,
+      "save",
+      "quit",
+    ])
+    spring = sitting("--resume", ["correct ivy kit tail-off", "next"])
+    expect spring.contains("The penny drops for Ivy and Kit.")
+    expect spring.contains("""
+      Mistakes that tutors handed down:
+        Otto gave tail-off to Ivy, Jonah, Kit and Lena.
+
+      Mistakes still believed:
+        Ben: twins (from a lesson of yours).
+        Davy: circling (from before your time).
+        Finn: ten-fingers (from before your time) and skip-ten (made up alone).
+        Hugh: twins (from before your time).
+        Ivy: skip-ten (from before your time).
+        Jonah: no-zero (from before your time) and tail-off (from Otto).
+        Lena: tail-off (from Otto).
+        Milo: from-zero (made up alone).
+        Nell: tail-off (made up alone).
+      """)
+    expect spring.contains("Up to standard: 0 of 15. Skills mastered since autumn: 5.")
+  })
+}

@@ -18,8 +18,18 @@ cmp first again
 "$PROGRAM" --seed 8 < orders > other
 test "$(tail -n +2 first)" != "$(tail -n +2 other)"
 
+# The same year ends alike when each day has a sitting of its own.
+head -n 9 orders > day
+echo save | "$PROGRAM" --seed 7 > sittings
+for day in $(seq 20); do
+  echo save | cat day - | "$PROGRAM" --resume >> sittings
+done
+last_day() { sed -n '/^\[Day 20: 2 hours left\]$/,$p' "$1"; }
+last_day sittings | grep -q '^Up to standard'
+test "$(last_day sittings)" = "$(last_day first)"
+
 # Every line fits a plain terminal.
-awk 'length > 80 { print "too wide: " $0; exit 1 }' first other
+awk 'length > 80 { print "too wide: " $0; exit 1 }' first other sittings
 
 # A pipe in the way of the save doesn't hold up the game.
 mkdir blocked
