@@ -99,6 +99,8 @@ fn Game.teach(edit self, called: [Child], skill: Skill) -> List<Text> {
 }
 
 fn Game.quiz(edit self, called: [Child], skill: Skill) -> List<Text> {
+  claim if fails { identical(self, old self) }
+
   scripts = @school.quiz(called, skill)
   for (child, script) in scripts {
     @note(child, skill, :quiz(script.mark, script.slates.last_where(slate => slate.is_wrong())))
