@@ -30,3 +30,26 @@ In a scratch copy, `stet prove` passed with all five of these slips in place. No
 - A quiz's wrong sum raises no doubt. The claims about doubts share `wrong_slate` with the code.
 - Every paper that was begun counts toward a child's standard.
 - Multiplying is worked with none of the child's mistakes. The claim about the ones column is on `multiply`, and not on `work`, which calls it.
+
+## 2027-01-08, of b36ba8c (the log, the slates, the report and reading orders)
+No bug was found. The review above looked mostly at saving, so this one looked at what's printed.
+
+### What was tried, on the built program
+- 3,000 random years, played a line at a time through pipes, with orders in shortened words, capitals and commas. The children's hidden minds were read from a save after each lesson, correction and afternoon but the last. A separate model, written for this review, agreed with all of these:
+  - 662,182 slates in all ten skills, with their jottings and marks, given that child's own mistakes. This includes place value.
+  - Faces, doodles, cures, who was away, who tutored whom, and each description of a table, with its warning.
+  - The register, the log's chart, its pages, and the day and slate of each doubt.
+  - The spring report's figures, who gave which mistake to whom, and where each one that's still believed came from. Nobody had a tutor on day 20.
+- In that model, every sum that can be set, with every mix of two or more mistakes that can show in it. No mix leaves a wrong slate that points only to a mistake that the child doesn't hold.
+- 1,000 random years on the builds from before the slate, log and saving tickets. Each set the same home-time sums, and gave the same passes and blame, as today's. 100 saves from the first build that could save also resumed and ended alike.
+- 18,130 saves with one byte changed and the checksum mended. Each was refused by name, or else ran with no panic.
+- Orders with a NUL, bad UTF-8, escape codes, a byte-order mark, a lone CR, rare spaces, missing or swapped words, an empty table, and four million names. The whole school at one table, under its youngest child and its oldest.
+- A closed input, a folder as input, a full output, saving over a hard link, and replaying an unseeded year from the seed in its title.
+
+### For the owner to decide
+These look deliberate, but could hurt a player. The six above still stand.
+
+1. **Two lucky sums lift the warning on a tutor, who then hands the mistake on.** With `--seed 5`, `quiz otto times` shows tail-off in all three sums. After `teach otto times`, `tutor quails otto` and `set quails times`, the game warns of him. After `next` twice it doesn't, since neither home-time sum brought the mistake out. Then `group quails finn`, and the spring report says "Otto gave tail-off to Finn." In the 3,000 years, two right sums settled a doubt 2,079 times while the child still held a mistake in that skill. The log's ticket asks for this rule, and README.md names the gap, but the game's own text doesn't.
+2. **A child can "follow eagerly" in the very lesson that breeds a mistake.** With `--seed 221`, `teach greta times` says that she followed eagerly, and `quiz greta times` then shows 6 x 9 = 46. NOTES.md says that a first lesson can breed a mistake, but nothing tells the player that this face can hide one.
+3. **Two mistakes that cancel out are marked "shaky" after three right sums.** With `--seed 53`, `set wrens add`, `set robins add`, 19 `next`s, `quiz wrens add` twice and `quiz robins add`, Finn is "shaky (finished 3, 3 right)". He holds twins and first-finger. The owner has accepted this mark, and it's rare: 1,500 of the random years had no such quiz.
+4. **The game refuses its own names for the skills.** It prints "Wrens, at counting" and "You spend an hour on adding", but `teach wrens counting` gets "There's no skill called 'counting'. Try 'book'." It costs no hour.
