@@ -1,13 +1,15 @@
 # Notes
 
 ## Open questions
-- Should a year that's saved partway through a morning resume with three hours? The ticket for saving says "the prompt for the morning's three hours", but it also keeps what the spent hours taught. Saving and resuming would then give any number of hours in one day, against rule 5. So here a year resumes with the hours that were left at the `save`. That's three if none was spent, as in all of the ticket's cases.
+None.
 
 The owner has answered these earlier ones:
 - Each mistake leaves a slate of its own (rule 9).
 - A wrong table shows in division and fractions. No other mistake spreads further than the list below says, and counting back stays a chant of its own.
 - A quiz or the examination needn't always expose a mistake. "Shaky" is the honest mark for a child who was lucky or slow.
 - Children don't forget (rule 7).
+- A year resumes with the hours that were left (rule 5).
+- Leaving neither saves nor asks.
 
 ## Rules that must always hold
 1. A child can't master a skill without its foundations.
