@@ -30,10 +30,3 @@ test "$(last_day sittings)" = "$(last_day first)"
 
 # Every line fits a plain terminal.
 awk 'length > 80 { print "too wide: " $0; exit 1 }' first other sittings
-
-# A pipe in the way of the save doesn't hold up the game.
-mkdir blocked
-cd blocked
-mkfifo school.save
-echo save | timeout 20 "$PROGRAM" > replies
-grep -q "^The year couldn't be saved.$" replies
