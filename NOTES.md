@@ -57,5 +57,5 @@ The owner has answered these earlier ones:
 - The spring report traces a mistake that's still believed to where the child last picked it up.
 - In an order, capitals don't matter, and words are parted by commas or any kind of space. As a tutor, `n` is Nell and `no` is none.
 - The end of input ends the game, as `quit` does, with no examination and no save.
-- A save that's been damaged, or can't be read, is refused like one that's cut short.
+- A save that's been damaged, or can't be read, is refused like one that's cut short. So is anything but an ordinary file or a link to one, without waiting on it.
 - A save that has replaced the earlier one counts as saved, even if the disk then fails to sync the folder. A power cut could then bring the earlier one back.

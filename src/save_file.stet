@@ -11,9 +11,17 @@ pub NotASavedYear is Shown {
   fn text(self) -> LogLine { "school.save is cut short, or isn't a saved year" }
 }
 
-// Only a plain file is read, since a pipe would hold up the game.
+// A pipe or a device could hold up the game for ever. A folder fails by itself, in its own words.
+fn read_ordinary_file() -> List<u8> {
+  if io.stat(path) is some(found) and found.kind is not :file | :folder {
+    fail io.error(path, :not_file)
+  }
+
+  io.read(path)
+}
+
 fn is_seen_to_hold(contents: [u8]) -> Bool {
-  (io.stat(path)?.kind == :file and io.read(path) == contents) catch _ { false }
+  (read_ordinary_file() == contents) catch _ { false }
 }
 
 pub fn write(year: [u8]) {
@@ -27,7 +35,7 @@ pub fn write(year: [u8]) {
 }
 
 pub fn read() -> List<u8> {
-  var year = io.read(path)
+  var year = read_ordinary_file()
   if year.size < checksum_size { fail NotASavedYear {} }
   checksum = year.split_off(year.size - checksum_size)
   if checksum.be32(0) != crc32(0, year) { fail NotASavedYear {} }
