@@ -81,7 +81,7 @@ test "help lists every order" {
       help                 this list
     When you're done:
       next                 let the afternoon run, and end the day
-      save                 keep the year, to take up again with --resume
+      save [anyway]        keep the year, to take up again with --resume
       quit                 leave the valley, without saving
     WHO is any mix of children and groups, as in 'teach wrens elsie add'.
     Words can be cut short, and a name needs only its initial: 'te w e add'.

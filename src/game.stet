@@ -181,8 +181,8 @@ fn Game.obey(edit self, order: Order) -> List<Text> {
   claim if order is :log(_) { succeeds and identical(self, old self) }
 
   // The same goes for saving, whether or not the file can be written. No other order saves.
-  claim if order is :save { succeeds and identical(self, old self) }
-  claim if order is not :save { save_file.write never called }
+  claim if order is :save | :save_anyway { succeeds and identical(self, old self) }
+  claim if order is not :save | :save_anyway { save_file.write never called }
 
   match order {
     :teach(called, skill) => @teach(called, skill)
@@ -211,7 +211,7 @@ fn Game.obey(edit self, order: Order) -> List<Text> {
     :almanac => desk.almanac(@school)
     :help => desk.help()
     :next => @end_day()
-    :save => [@save()]
+    :save | :save_anyway => [@save()]
     :quit => {
       @has_quit = true
       ["You bank the stove, and lock the door behind you."]

@@ -58,7 +58,7 @@ test "play goes on when a folder is in the way of the save" with scenarios {
     run = run_command("--seed 3", input: "save now\nsave\nteach wrens count\n")
     expect run.exit_code == 0 and run.stdout.ends_with("""
       [Day 1: 3 hours left]
-      Write it like this: save
+      Write it like this: save [anyway]
 
       [Day 1: 3 hours left]
       The year couldn't be saved.

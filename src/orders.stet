@@ -18,7 +18,7 @@ pub table Verb | operands: Str | purpose: Str {
   almanac      | ""            | "who will be kept home, and when"
   help         | ""            | "this list"
   next         | ""            | "let the afternoon run, and end the day"
-  save         | ""            | "keep the year, to take up again with --resume"
+  save         | "[anyway]"    | "keep the year, to take up again with --resume"
   quit         | ""            | "leave the valley, without saving"
 }
 
@@ -40,6 +40,7 @@ pub type Order =
   | help
   | next
   | save
+  | save_anyway
   | quit
 
 pub data Misread { message: Text }
@@ -124,6 +125,7 @@ pub fn parse(line: Str, seating: Seating) -> Order? {
     (:help, _) => :help
     (:next, 0) => :next
     (:save, 0) => :save
+    (:save, 1) if "anyway".starts_with(words[1]) => :save_anyway
     (:quit, 0) => :quit
     else => fail Misread { message: "Write it like this: {verb.usage()}" }
   }

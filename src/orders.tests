@@ -20,6 +20,7 @@ test "short words, capitals, commas and repeats" {
   expect typed("QUIZ o,Ada, p  bor") == :quiz([:ada, :milo, :nell, :otto], :borrow)
   expect typed("n") == :next
   expect typed("SA") == :save
+  expect typed("SA, a") == :save_anyway
 }
 
 test "'none' can be cut short, though its initial is Nell's" {
@@ -43,7 +44,8 @@ test "every name can be typed" {
 // Every word that the game knows, in each place where it can stand.
 fn full_orders() -> List<Text> {
   var lines: List<Text> = [
-    "room", "register", "log", "almanac", "help", "next", "save", "quit", "tutor wrens none",
+    "room", "register", "log", "almanac", "help", "next", "save", "save anyway", "quit",
+    "tutor wrens none",
   ]
   for who in child_names + group_names {
     lines += ["teach {who} add", "quiz {who} add", "correct {who} twins"]
@@ -86,4 +88,9 @@ test "a line that isn't understood says why" {
   expect complaint("teach zed add") == "There's no child or group called 'zed'. Try 'room'."
   expect complaint("teach ada latin") == "There's no skill called 'latin'. Try 'book'."
   expect complaint("teach ada") == "Write it like this: teach WHO SKILL"
+}
+
+test "only 'anyway' can follow 'save'" {
+  rest = each("now", "anyways", "any way", "anyway please", "anyway anyway")
+  expect complaint("save {rest}") == "Write it like this: save [anyway]"
 }

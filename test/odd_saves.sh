@@ -16,8 +16,10 @@ resume_is_refused() {
 }
 
 saving_fails() {
-  echo save | timeout 10 "$PROGRAM" | grep -qx "The year couldn't be saved." \
-    || complain "'save' didn't fail at once"
+  for order in save 'save anyway'; do
+    echo "$order" | timeout 10 "$PROGRAM" | grep -qx "The year couldn't be saved." \
+      || complain "'$order' didn't fail at once"
+  done
 }
 
 echo save | "$PROGRAM" --seed 7 > /dev/null
