@@ -149,6 +149,22 @@ fn sitting(arguments: Str, orders: [Str]) -> Text {
   run.stdout
 }
 
+test "a new game's save leaves a later day of the same year alone" with scenarios {
+  with_program(() => {
+    _ = sitting("--seed 7", ["next\n".repeat(19), "save"])
+    saved = read_file_bytes("school.save")
+    expect sitting("--seed 7", ["save"]).ends_with("""
+      [Day 1: 3 hours left]
+      Not saved: school.save holds day 20 of seed 7.
+      Type 'save anyway' to replace it.
+
+      [Day 1: 3 hours left]
+
+      """)
+    expect read_file_bytes("school.save") == saved
+  })
+}
+
 test "a year goes on over three sittings, without what was done after each save" with scenarios {
   with_program(() => {
     _ = sitting("--seed 7", [
