@@ -289,6 +289,61 @@ test "saving and resuming gives back no hour that was spent" {
   expect game.hear("teach ada count").starts_with("The morning is gone.")
 }
 
+// With so few seeds and days, games often tie with the save.
+type Move = next | teach | save | save_anyway | resume | begin(Bool) | damage
+
+test "only 'save anyway' replaces a year of another seed or a later day" (moves: [Move; 30]) {
+  var game = Game(7), kept: (Int, Int)? = none
+  for move in moves {
+    before = copy Fs.files.get("school.save")
+    match move {
+      :next => if game.school.day < last_day { _ = game.hear("next") }
+      :teach => _ = game.hear("teach ada ben count")
+      :begin(is_same_seed) => game = Game(if is_same_seed { 7 } else { -7 })
+      :resume => if kept is some(year) {
+        game = Game.resume()
+        expect (game.seed, game.school.day) == year
+      }
+      :damage => {
+        Fs.files["school.save"] = concat([before else [], "Eggs, flour, chalk."])
+        kept = none
+      }
+      :save if kept is some((seed, day)) and not (seed == game.seed and day <= game.school.day) => {
+        expect game.respond("save") == [
+          "Not saved: school.save holds day {day} of seed {seed}.",
+          "Type 'save anyway' to replace it.",
+        ]
+        expect Fs.files.get("school.save") == before
+      }
+      :save | :save_anyway => {
+        expect game.hear(if move is :save { "save" } else { "save anyway" })
+          == "Day {game.school.day} is saved. Start with --resume to take it up again."
+        expect save_file.read() == bytes.encode(game)
+        kept = (game.seed, game.school.day)
+      }
+    }
+  }
+}
+
+test "no fault of the disk lets 'save' replace another year" {
+  var first = Game(7), second = Game(8)
+  _ = first.hear("save")
+  Fs.failing_calls = [each(0..12)]
+  expect not second.hear("save").contains("is saved")
+  Fs.failing_calls = []
+  expect Game.resume().seed == 7
+}
+
+// This was written by a build from before there was a 'save anyway'.
+const older_save: [u8] = embed "golden/seed-7-day-3.save"
+
+test "a save from an older build resumes, and is guarded" {
+  Fs.files["school.save"] = copy older_save
+  var game = Game(each(7, 8))
+  expect game.hear("save").starts_with("Not saved: school.save holds day 3 of seed 7.")
+  expect Game.resume().prompt() == "[Day 3: 2 hours left]"
+}
+
 fn DayPlan.orders(self) -> List<Text> {
   [
     "teach {@child.name} {@lesson.name}",

@@ -143,6 +143,22 @@ test "two games in one folder can save, or save and resume, at the same time" wi
   })
 }
 
+test "of two games that save at the same time, the later one sees the other's year" with scenarios {
+  has_save = each(false, true)
+  (other, input) =
+    each(("--seed 2", "save\n"), ("--seed 2", "save anyway\n"), ("--seed 1", "next\nnext\nsave\n"))
+  with_program(() => {
+    if has_save { _ = run_command("--seed 1", input: "save\n") }
+    check_concurrent(
+      "--seed 1",
+      other,
+      reads: ["--resume"],
+      first_input: "next\nsave\n",
+      second_input: input,
+    )
+  })
+}
+
 fn sitting(arguments: Str, orders: [Str]) -> Text {
   run = run_command(arguments, input: orders.join("\n"))
   expect run.exit_code == 0 and run.stderr == ""
