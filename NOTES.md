@@ -25,8 +25,9 @@ The owner has answered these earlier ones:
 11. The log tells only what happened and what the teacher could see. It never gives away a hidden mind, a quiet child's least of all.
 12. The log never credits a child with a lesson, quiz, cure or afternoon on a day when they were away.
 13. Nothing is lost between saving and resuming: no skill, mistake, mark or log entry, nor who caught what from whom.
-14. Saving changes nothing in the year that's being played.
+14. Saving, refused or not, changes nothing in the year that's being played.
 15. A save that fails leaves the earlier one whole.
+16. Only `save anyway` replaces a saved year of another seed or a later day, even if two games save at once.
 
 ## Other rules that a player would notice
 - A child is up to standard on passing as many papers as their age less three, in any skills.
@@ -59,3 +60,4 @@ The owner has answered these earlier ones:
 - The end of input ends the game, as `quit` does, with no examination and no save.
 - A save that's been damaged, or can't be read, is refused like one that's cut short. So is anything but an ordinary file or a link to one, without waiting on it.
 - A save that has replaced the earlier one counts as saved, even if the disk then fails to sync the folder. A power cut could then bring the earlier one back.
+- If a fault of the disk hides what `school.save` holds, `save` replies that the year couldn't be saved, and `save anyway` goes ahead. A file that the player may not read isn't guarded, since `--resume` wouldn't take it up.

@@ -1,5 +1,6 @@
 // Turns each line that the player types into the lines to print.
 import bytes { Bytes }
+import file_changes { Snapshot }
 import ./almanac { Day, last_day }
 import ./desk
 import ./log_pages
@@ -168,9 +169,47 @@ fn Game.end_day(edit self) -> List<Text> {
   evening + [""] + scenes.morning(@school)
 }
 
-fn Game.save(self) -> Text {
-  save_file.write(bytes.encode(self)) catch _ { return "The year couldn't be saved." }
-  "Day {@school.day} is saved. Start with --resume to take it up again."
+// The year that --resume would take up from what was seen.
+fn year_in(seen: Snapshot?) -> Game? {
+  bytes.try_decode<Game>(try save_file.without_checksum(try seen?.bytes))
+}
+
+fn Game.try_to_save(self, anyway: Bool) -> List<Text> {
+  // Only 'save anyway' writes without looking, or over a year of another seed or a later day.
+  claim before save_file.write(_, replaced) {
+    anyway or (last save_file.look returned found and found == replaced)
+  }
+
+  claim before save_file.write(_, replaced) {
+    if not anyway and year_in(replaced) is some(lost) {
+      lost.seed == @seed and lost.school.day <= @school.day
+    }
+  }
+
+  seen = save_file.look() catch e {
+    if anyway { none } else { fail e }
+  }
+
+  if not anyway
+      and year_in(seen) is some(kept)
+      and (kept.seed != @seed or kept.school.day > @school.day) {
+    return [
+      "Not saved: school.save holds day {kept.school.day} of seed {kept.seed}.",
+      "Type 'save anyway' to replace it.",
+    ]
+  }
+
+  save_file.write(bytes.encode(self), seen)
+  ["Day {@school.day} is saved. Start with --resume to take it up again."]
+}
+
+fn Game.save(self, anyway: Bool) -> List<Text> {
+  loop {
+    return @try_to_save(anyway) catch e {
+      if e.reason is :changed { continue }  // Another game has just saved, so look again.
+      ["The year couldn't be saved."]
+    }
+  }
 }
 
 fn Game.obey(edit self, order: Order) -> List<Text> {
@@ -180,9 +219,11 @@ fn Game.obey(edit self, order: Order) -> List<Text> {
   // Reading the log is never refused, and changes nothing.
   claim if order is :log(_) { succeeds and identical(self, old self) }
 
-  // The same goes for saving, whether or not the file can be written. No other order saves.
+  // The same goes for saving, whether or not the file is written. No other order saves.
   claim if order is :save | :save_anyway { succeeds and identical(self, old self) }
   claim if order is not :save | :save_anyway { save_file.write never called }
+  claim before Game.try_to_save(_, anyway) { anyway == (order is :save_anyway) }
+  claim never uses files except [Game.try_to_save]
 
   match order {
     :teach(called, skill) => @teach(called, skill)
@@ -211,7 +252,8 @@ fn Game.obey(edit self, order: Order) -> List<Text> {
     :almanac => desk.almanac(@school)
     :help => desk.help()
     :next => @end_day()
-    :save | :save_anyway => [@save()]
+    :save => @save(anyway: false)
+    :save_anyway => @save(anyway: true)
     :quit => {
       @has_quit = true
       ["You bank the stove, and lock the door behind you."]

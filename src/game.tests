@@ -1,3 +1,4 @@
+import file_details
 import system { FakeDisk }
 import ./skills { Flaw, Skill }
 
@@ -332,6 +333,27 @@ test "no fault of the disk lets 'save' replace another year" {
   expect not second.hear("save").contains("is saved")
   Fs.failing_calls = []
   expect Game.resume().seed == 7
+}
+
+test "'save anyway' goes ahead when the disk won't show what it's replacing" {
+  var first = Game(7), second = Game(8)
+  _ = first.hear("save")
+  Fs.failing_calls = [0]
+  expect second.hear("save anyway").starts_with("Day 1 is saved.")
+  expect Game.resume().seed == 8
+}
+
+test "'save' replaces a file that isn't a year, or that the player may not read" {
+  if each(true, false) {
+    save_file.write("Eggs, flour, chalk.", none)
+  } else {
+    save_file.write(bytes.encode(Game(7)), none)
+    file_details.chmod("school.save", 0o200)
+  }
+
+  expect Game.resume() fails
+  var game = Game(8)
+  expect game.hear("save").starts_with("Day 1 is saved.")
 }
 
 // This was written by a build from before there was a 'save anyway'.

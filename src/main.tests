@@ -39,7 +39,7 @@ test "save is free, and replaces an earlier save" with scenarios {
 
       """)
     earlier = read_file_bytes("school.save")
-    _ = run_command("--seed 7", input: "save\n")
+    _ = run_command("--seed 7", input: each("save anyway\n", "next\nnext\nnext\nsave\n"))
     expect read_file_bytes("school.save") is some(later) and later != earlier
   })
 }
@@ -130,14 +130,14 @@ test "resuming leaves the file alone, so one save can be resumed many times" wit
 }
 
 test "two games in one folder can save, or save and resume, at the same time" with scenarios {
-  (other, input) = each(("--seed 3", "save\n"), ("--resume", "log\n"))
+  (other, input) = each(("--seed 3", "save anyway\n"), ("--resume", "log\n"))
   with_program(() => {
     _ = run_command("--seed 1", input: "save\n")
     check_concurrent(
       "--seed 2",
       other,
       reads: ["--resume"],
-      first_input: "next\nsave\n",
+      first_input: "next\nsave anyway\n",
       second_input: input,
     )
   })

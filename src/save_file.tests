@@ -3,7 +3,7 @@ import system { FakeDisk }
 with Fs, Disk, FileInfo, FileControl = FakeDisk.new()
 
 test "a file that's cut anywhere, or has any bit changed, is refused" {
-  write("a year")
+  write("a year", look())
   expect read() == "a year".bytes
   whole = io.read(path)
   for at in 0..whole.size {
@@ -18,27 +18,28 @@ test "a file that's cut anywhere, or has any bit changed, is refused" {
   }
 }
 
+// Tries both ways to write.
 fn could_write(year: Str) -> Bool {
-  write(year) catch _ { return false }
+  write(year, if each(true, false) { look() } else { none }) catch _ { return false }
   true
 }
 
 test "whichever step of a save fails, the earlier one is kept unless the new one succeeds" {
-  write("autumn")
+  write("autumn", look())
   Fs.failing_changes = [each(0..10)]
   expected = if could_write("winter") { "winter" } else { "autumn" }
   expect read() == expected.bytes
 }
 
 test "a save to a full disk fails, even if it's the same year again" {
-  write("autumn")
+  write("autumn", look())
   Fs.free_bytes = each(0, 3)
   expect not could_write(each("autumn", "winter"))
   expect read() == "autumn".bytes
 }
 
 test "a power cut leaves the earlier save or the new one, and the new one once it has succeeded" {
-  write("autumn")
+  write("autumn", look())
   Disk.power_loss_after = each(0..10)
   was_saved = could_write("winter")
   Disk.restart(each(0..10))
