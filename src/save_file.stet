@@ -1,6 +1,7 @@
 // The file that a year is kept in. It ends with a checksum, so damage can't pass for another year.
 import crc { crc32 }
 import file_changes { Snapshot }
+import file_details
 import io
 
 const path: Path = "school.save"
@@ -12,14 +13,8 @@ pub NotASavedYear is Shown {
   fn text(self) -> LogLine { "school.save is cut short, or isn't a saved year" }
 }
 
-// A pipe or a device could hold up the game for ever. A folder fails by itself, in its own words.
-fn read_ordinary_file() -> List<u8> {
-  if io.stat(path) is some(found) and found.kind is not :file | :folder {
-    fail io.error(path, :not_file)
-  }
-
-  io.read(path)
-}
+// A pipe or a device could hold up the game for ever.
+fn read_ordinary_file() -> List<u8> { file_details.open_regular_file(path).read_all() }
 
 fn is_seen_to_hold(contents: [u8]) -> Bool {
   (read_ordinary_file() == contents) catch _ { false }
