@@ -108,6 +108,21 @@ test "a mistake that a quiz shows can be cured by name" {
   expect game.hear("quiz milo borrow").contains("Milo   mastered")
 }
 
+test "the game understands its own words for skills and mistakes" {
+  var wordy = Game(1), terse = Game(1)
+  for (long, short) in [
+    ("teach wrens counting", "teach wrens count"),
+    ("quiz otto Times, Tables", "quiz otto times"),
+    ("correct otto tail off", "correct otto tail-off"),
+    ("set quails adding fractions", "set quails fractions"),
+    ("set quails adding", "set quails add"),
+    ("book place value", "book place"),
+    ("teach taking away", "teach subtract"),
+  ] {
+    expect wordy.hear(long) == terse.hear(short)
+  }
+}
+
 fn last_reply(seed: Int, lines: [Str]) -> Text {
   var game = Game(seed), reply = ""
   for line in lines { reply = game.hear(line) }
