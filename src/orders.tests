@@ -82,6 +82,67 @@ test "any word that's cut to two letters or more means the same, or the game ask
   }
 }
 
+type Reading = understood(Order?) | refused(Text)
+
+fn reading(line: Str) -> Reading {
+  order = typed(line) catch misread { return :refused(misread.message) }
+  :understood(order)
+}
+
+// What may stand between the verb and its ending, rightly or wrongly.
+fn each_middle() -> Str { each("", "ada", "t", "p s", "zed") }
+
+fn spellings(name: Str) -> List<Text> { [name, name.upper_ascii().replace(" ", " ,\u{a0}") + ", "] }
+
+test "an order that ends with a skill's title is read just as with its name" {
+  start = "{each("teach", "quiz", "set", "b")} {each_middle()}"
+  for skill in Skill.all {
+    for title in spellings(skill.title) {
+      expect reading("{start} {title}") == reading("{start} {skill.name}")
+    }
+  }
+}
+
+test "a correction is read just the same with a space for the mistake's hyphen" {
+  start = "correct {each_middle()}"
+  for flaw in Flaw.all {
+    for spaced in spellings(flaw.word().replace("-", " ")) {
+      expect reading("{start} {spaced}") == reading("{start} {flaw.word()}")
+    }
+  }
+}
+
+test "the longer forms count only in full, and at the end of an order that takes them" {
+  (line, kind, word) = each(
+    ("teach ada counti", "skill", "counti"),
+    ("teach ada taking", "skill", "taking"),
+    ("teach ada taking aw", "child or group", "taking"),
+    ("teach ada tim tables", "child or group", "tim"),
+    ("teach ada add fractions", "child or group", "add"),
+    ("teach counting ada", "child or group", "counting"),
+    ("teach ada lost carry", "child or group", "lost"),
+    ("correct ada gives u", "child or group", "gives"),
+    ("correct ada counting", "mistake", "counting"),
+    ("log taking away", "child or group", "taking"),
+    ("set quails sums", "skill", "sums"),
+  )
+  expect complaint(line).starts_with("There's no {kind} called '{word}'.")
+}
+
+test "no longer form begins with a word that could call a child or a group" {
+  forms =
+    Skill.all.map(skill => "{skill.title}") + Flaw.all.map(flaw => flaw.word().replace("-", " "))
+  for form in forms {
+    expect not (child_names + group_names).any(name => name.starts_with(form.cut(' ').0))
+  }
+}
+
+test "the titles take no initial from a skill's name" {
+  expect typed("set quails t") == :set(:quails, :times)
+  expect typed("set quails s") == :set(:quails, :subtract)
+  expect typed("set quails a") == :set(:quails, :add)
+}
+
 test "a line that isn't understood says why" {
   expect complaint("q") == "'q' could be quiz or quit."
   expect complaint("cane otto") == "There's no order called 'cane'. Try 'help'."
