@@ -1,4 +1,4 @@
-// Reads a line that the player typed. Case and commas don't matter, and any word can be cut short.
+// Reads a line that the player typed. Case and commas don't matter, and names can be cut short.
 import ./roster { Child }
 import ./seating { Group, Seating }
 import ./skills { Flaw, Skill }
@@ -100,11 +100,35 @@ fn with_plain_spaces(line: Str) -> Text {
   spaced
 }
 
+// Another way to type a name. It counts only in full, and at the end of an order.
+data LongerForm { phrase: Text, name: Text }
+
+const skill_forms: List<LongerForm> =
+  Skill.all.map(skill => LongerForm { phrase: skill.title, name: skill.name })
+
+const flaw_forms: List<LongerForm> =
+  Flaw.all.map(flaw => LongerForm { phrase: flaw.word().replace("-", " "), name: flaw.word() })
+
+fn shorten_ending(edit words: List<Str>, forms: [LongerForm]) {
+  from forms
+
+  for form in forms {
+    ending = form.phrase.words().list()
+    if words[1..].last_items(ending.size) == ending {
+      words.truncate(words.size - ending.size)
+      words.push(form.name)
+      return
+    }
+  }
+}
+
 // Returns none for a blank line.
 pub fn parse(line: Str, seating: Seating) -> Order? {
   tidied = with_plain_spaces(line.lower_ascii())
-  words = tidied.words().list()
+  var words = tidied.words().list()
   verb = read_verb(try words.first())
+  if verb is :teach | :quiz | :set | :book { shorten_ending(edit words, skill_forms) }
+  if verb is :correct { shorten_ending(edit words, flaw_forms) }
   last = words.size - 1
   match (verb, last) {
     (:teach, 2..) => :teach(read_who(words[1..last], seating), read_skill(words[last]))
