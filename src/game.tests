@@ -129,6 +129,15 @@ fn last_reply(seed: Int, lines: [Str]) -> Text {
   reply
 }
 
+test "a crowded table keeps each child with their age" {
+  expect last_reply(3, ["next", "group wrens robins swifts plovers"]) == """
+    Wrens: count, no tutor
+      Ada 6, Ben 6, Cora 7, Davy 7, Elsie 8, Finn 8 (away), Greta 9, Hugh 9,
+      Ivy 10 (away), Jonah 10, Kit 11 (away), Lena 11, Milo 12, Nell 12 (away),
+      Otto 13
+    """
+}
+
 test "a carrying slate shows the ones column as its owner worked it" {
   expect last_reply(27, ["next", "slates ivy"]) == """
     +- Ivy: carry -----------+
