@@ -17,6 +17,36 @@ test "a group says who won't heed its tutor" {
   ]
 }
 
+fn row_of(seats: [Text], start: Int, end: Int) -> Text {
+  "  " + seats[start..end].join(", ") + if end < seats.size { "," } else { "" }
+}
+
+test "a table's lines hold whole children, and as many as fit in 78 columns" (
+  seed: u32,
+  elsewhere: List<Child>,
+) {
+  var school = School(seed), seating = Seating()
+  for child in Child.all {
+    seating.seat(child, if elsewhere.has(child) { :terns } else { :wrens })
+  }
+
+  while school.day <= 8 {  // These days have all three harvests.
+    seats = seating.members(:wrens).map(
+      child => "{child.first_name} {child.age}" + if school.is_away(child) { " (away)" } else { "" }
+    )
+    var shown = 0
+    for row in describe_group(:wrens, school, seating, Logbook())[1..] {
+      end = shown + row.count(", ") + 1
+      expect row == row_of(seats, shown, end) and row.size <= 78
+      expect end == seats.size or row_of(seats, shown, end + 1).size > 78
+      shown = end
+    }
+
+    expect shown == seats.size
+    school.end_day(seating)
+  }
+}
+
 test "a slate is drawn under its owner's name" {
   var school = School(1)
   expect slates(Child.all, school) == ["There's nothing on those slates yet."]
