@@ -4,7 +4,7 @@ import ./doubts { doubt_in }
 import ./logbook { Logbook }
 import ./orders { Verb }
 import ./paper { Mark }
-import ./prose { aligned, listed, names, paragraph }
+import ./prose { aligned, comma_rows, listed, names, paragraph }
 import ./roster { Child }
 import ./school { School, bench_seats }
 import ./seating { Group, Seating }
@@ -53,7 +53,7 @@ pub fn describe_group(
   seats = members.map(
     child => "{child.first_name} {child.age}{if school.is_away(child) { " (away)" } else { "" }}"
   )
-  var lines = [heading] + paragraph(seats.join(", "), "  ")
+  var lines = [heading] + comma_rows(seats, "  ")
   if tutor is some(elder) {
     unheeding = members.filter(child => child != elder and not seating.heeds(child, elder))
     if not unheeding.is_empty() {

@@ -17,6 +17,21 @@ pub fn paragraph(text: Str, indent: Str = "") -> List<Text> {
   rows.map(row => indent + row)
 }
 
+// Items with commas between them, which wrap only after a comma.
+pub fn comma_rows(items: [Text], indent: Str) -> List<Text> {
+  var rows = List<Text>()
+  for at, item in items {
+    piece = item + if at < items.size - 1 { "," } else { "" }
+    if edit rows.last() is some(row) and row.char_count() + 1 + piece.char_count() <= page_width {
+      row.add(" {piece}")
+    } else {
+      rows.push(indent + piece)
+    }
+  }
+
+  rows
+}
+
 // A paragraph that follows a label, and wraps under its own start.
 pub fn hanging(label: Str, text: Str) -> List<Text> {
   var rows = paragraph(text, " ".repeat(label.size))
