@@ -181,6 +181,35 @@ test "a new game's save leaves a later day of the same year alone" with scenario
   })
 }
 
+// The first sentence of the reply to each save.
+fn saves(arguments: Str, orders: [Str]) -> List<Text> {
+  output = sitting(arguments, orders)
+  replies = output.lines().filter(line => line.starts_with("Day ") or line.starts_with("Not saved"))
+  replies.map(line => line.replace(" Start with --resume to take it up again.", ""))
+}
+
+test "a saved year outlasts other games' saves, until one is made anyway" with scenarios {
+  with_program(() => {
+    write_file("school.save", "Eggs, flour, chalk.\n")
+    expect saves("--seed 7", [
+      "teach wrens count", "save", "next", "next", "save", "quiz plovers times", "save",
+    ]) == ["Day 1 is saved.", "Day 3 is saved.", "Day 3 is saved."]
+
+    refusal = "Not saved: school.save holds day 3 of seed 7."
+    expect saves("--seed 7", ["teach ada count", "save", "next", "sa", "save anyway please"])
+      == [refusal, refusal]
+    expect sitting("--resume", ["log ada"])
+      .ends_with("  Day 2   count      alone: right\n\n[Day 3: 2 hours left]\n")
+
+    expect saves("--seed 8", [
+      "save", "next", "next", "next", "save", "SA any", "teach wrens count", "save",
+    ]) == [refusal, refusal, "Day 4 is saved.", "Day 4 is saved."]
+    expect sitting("--resume", ["log ada"])
+      .ends_with("  Day 4   count      lesson: followed\n\n[Day 4: 2 hours left]\n")
+    expect saves("--resume", ["save anyway"]) == ["Day 4 is saved."]
+  })
+}
+
 test "a year goes on over three sittings, without what was done after each save" with scenarios {
   with_program(() => {
     _ = sitting("--seed 7", [
