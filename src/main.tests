@@ -82,7 +82,7 @@ test "a file that's missing, cut short or not a saved year is refused by name" w
     missing = run_command("--resume", input: "next\n")
     expect missing.exit_code == 1
       and missing.stdout == ""
-      and missing.stderr.contains("school.save")
+      and missing.stderr == "school: \"school.save\": no such file or folder\n"
 
     _ = run_command("--seed 7", input: "save\n")
     whole = read_file_bytes("school.save") else panic("it was just saved")

@@ -14,7 +14,13 @@ pub NotASavedYear is Shown {
 }
 
 // A pipe or a device could hold up the game for ever.
-fn read_ordinary_file() -> List<u8> { file_details.open_regular_file(path).read_all() }
+fn read_ordinary_file() -> List<u8> {
+  file = file_details.open_regular_file(path) catch e {
+    fail io.error(path, e.reason)  // Its own error can put "./" before the name.
+  }
+
+  file.read_all()
+}
 
 fn is_seen_to_hold(contents: [u8]) -> Bool {
   (read_ordinary_file() == contents) catch _ { false }
