@@ -1,6 +1,6 @@
 import random
 import ./mind { Mind }
-import ./minds { master_of, sure_of, with_flaws }
+import ./sample_minds { master_of, sure_of, with_flaws }
 import ./problems { draw }
 import ./skills { Flaw, Skill }
 import ./slate { attempt }

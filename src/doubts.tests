@@ -1,6 +1,6 @@
 import ./logbook { Event, Sum }
 import ./mind { Mind }
-import ./minds { master_of, sure_of }
+import ./sample_minds { master_of, sure_of }
 import ./roster { Child }
 import ./slate { attempt }
 

@@ -1,35 +1,31 @@
 import file_details
 import system { FakeDisk }
+import ./helpers { play }
 import ./skills { Flaw, Skill }
 
 with Fs, Disk, FileInfo, FileControl = FakeDisk.new()
 
-fn Game.hear(edit self, line: Str) -> Text { @respond(line).join("\n") }
-
 test "refusals say why, and cost nothing" {
   var game = Game(1)
-  expect game.hear("teach wrens robins add") == "The bench seats 6, and you've called 8."
-  expect game.hear("quiz terns add") == "There's nobody here to call up. Try 'room'."
+  expect play(edit game, ["teach wrens robins add"]) == "The bench seats 6, and you've called 8."
+  expect play(edit game, ["quiz terns add"]) == "There's nobody here to call up. Try 'room'."
   expect game.prompt() == "[Day 1: 3 hours left]"
-  for _ in 0..3 { _ = game.hear("teach ada count") }
-  expect game.hear("teach ada count").starts_with("The morning is gone.")
+  for _ in 0..3 { _ = play(edit game, ["teach ada count"]) }
+  expect play(edit game, ["teach ada count"]).starts_with("The morning is gone.")
 }
 
 test "looking around doesn't change the year" {
   var curious = Game(1), brisk = Game(1)
   while not brisk.is_over() {
-    for line in ["room", "slates", "register", "book", "book add", "almanac", "help", "", "eh"] {
-      _ = curious.hear(line)
-    }
-
-    for line in ["log", "log wrens robins swifts plovers"] { _ = curious.hear(line) }
-    expect curious.hear("next") == brisk.hear("next")
+    _ = play(edit curious, ["room", "slates", "register", "book", "book add", "almanac", "help"])
+    _ = play(edit curious, ["", "eh", "log", "log wrens robins swifts plovers"])
+    expect play(edit curious, ["next"]) == play(edit brisk, ["next"])
   }
 }
 
 test "slates and book show what was asked for" {
   var game = Game(1)
-  _ = game.hear("next")
+  _ = play(edit game, ["next"])
   expect game.respond("slates kit plovers") == desk.slates([:kit, :milo, :nell, :otto], game.school)
   expect game.respond("book") == desk.contents()
   for skill in Skill.all { expect game.respond("book {skill.name}") == desk.page(skill) }
@@ -37,7 +33,7 @@ test "slates and book show what was asked for" {
 
 test "group moves everyone who is named, and nobody else" (children: List<Child>, group: Group) {
   var game = Game(1)
-  _ = game.hear("group {group.name} {children.map(child => child.name).join(" ")}")
+  _ = play(edit game, ["group {group.name} {children.map(child => child.name).join(" ")}"])
   for child in Child.all {
     seat = if children.has(child) { group } else { Seating().group_of(child) }
     expect game.seating.group_of(child) == seat
@@ -46,12 +42,12 @@ test "group moves everyone who is named, and nobody else" (children: List<Child>
 
 test "the afternoon follows the standing orders" {
   var game = Game(1)
-  for line in ["group terns ada", "set terns count", "tutor wrens otto"] { _ = game.hear(line) }
-  expect game.hear("tutor terns otto")
+  _ = play(edit game, ["group terns ada", "set terns count", "tutor wrens otto"])
+  expect play(edit game, ["tutor terns otto"])
     == "Terns: count, tutored by Otto\n  Ada 6\nThat leaves the Wrens with no tutor."
-  expect game.hear("next").contains("Terns, at counting with Otto:\n  Ada ")
-  _ = game.hear("tutor terns none")
-  expect game.hear("next").contains("Terns, at counting alone:\n  Ada ")
+  expect play(edit game, ["next"]).contains("Terns, at counting with Otto:\n  Ada ")
+  _ = play(edit game, ["tutor terns none"])
+  expect play(edit game, ["next"]).contains("Terns, at counting alone:\n  Ada ")
 }
 
 data DayPlan {
@@ -69,13 +65,15 @@ test "typed orders do to the school just what they say" (seed: u32, plans: [DayP
   var game = Game(seed), school = School(seed), seating = Seating()
   for plan in plans {
     (name, group) = (plan.child.name, plan.group.name)
-    _ = game.hear("teach ada ben {name} {plan.lesson.name}")
-    _ = game.hear("correct ada ben {name} {plan.flaw.word()}")
-    _ = game.hear("quiz ada ben {name} {plan.quiz.name}")
-    _ = game.hear("group {group} {name}")
-    _ = game.hear("set {group} {plan.exercise.name}")
-    _ = game.hear("tutor {group} {plan.tutor.name}")
-    evening = game.hear("next")
+    evening = play(edit game, [
+      "teach ada ben {name} {plan.lesson.name}",
+      "correct ada ben {name} {plan.flaw.word()}",
+      "quiz ada ben {name} {plan.quiz.name}",
+      "group {group} {name}",
+      "set {group} {plan.exercise.name}",
+      "tutor {group} {plan.tutor.name}",
+      "next",
+    ])
 
     called: List<Child> = [:ada, :ben, plan.child]
     _ = school.teach(called, plan.lesson)
@@ -94,7 +92,7 @@ test "typed orders do to the school just what they say" (seed: u32, plans: [DayP
   }
 
   while not school.is_over {
-    _ = game.hear("next")
+    _ = play(edit game, ["next"])
     school.end_day(seating)
   }
 
@@ -103,9 +101,9 @@ test "typed orders do to the school just what they say" (seed: u32, plans: [DayP
 
 test "a mistake that a quiz shows can be cured by name" {
   var game = Game(7)
-  expect game.hear("quiz milo borrow").contains("Milo   makes mistakes")
-  expect game.hear("correct milo gives-up").contains("The penny drops for Milo.")
-  expect game.hear("quiz milo borrow").contains("Milo   mastered")
+  expect play(edit game, ["quiz milo borrow"]).contains("Milo   makes mistakes")
+  expect play(edit game, ["correct milo gives-up"]).contains("The penny drops for Milo.")
+  expect play(edit game, ["quiz milo borrow"]).contains("Milo   mastered")
 }
 
 test "the game understands its own words for skills and mistakes" {
@@ -119,18 +117,13 @@ test "the game understands its own words for skills and mistakes" {
     ("book place value", "book place"),
     ("teach taking away", "teach subtract"),
   ] {
-    expect wordy.hear(long) == terse.hear(short)
+    expect play(edit wordy, [long]) == play(edit terse, [short])
   }
 }
 
-fn last_reply(seed: Int, lines: [Str]) -> Text {
-  var game = Game(seed), reply = ""
-  for line in lines { reply = game.hear(line) }
-  reply
-}
-
 test "a crowded table keeps each child with their age" {
-  expect last_reply(3, ["next", "group wrens robins swifts plovers"]) == """
+  var game = Game(3)
+  expect play(edit game, ["next", "group wrens robins swifts plovers"]) == """
     Wrens: count, no tutor
       Ada 6, Ben 6, Cora 7, Davy 7, Elsie 8, Finn 8 (away), Greta 9, Hugh 9,
       Ivy 10 (away), Jonah 10, Kit 11 (away), Lena 11, Milo 12, Nell 12 (away),
@@ -139,7 +132,8 @@ test "a crowded table keeps each child with their age" {
 }
 
 test "a carrying slate shows the ones column as its owner worked it" {
-  expect last_reply(27, ["next", "slates ivy"]) == """
+  var game = Game(27)
+  expect play(edit game, ["next", "slates ivy"]) == """
     +- Ivy: carry -----------+
     |                        |
     |            1  4        |
@@ -149,7 +143,9 @@ test "a carrying slate shows the ones column as its owner worked it" {
     | 4 + 7 = 1              |
     +- WRONG: it's 31 -------+
     """
-  expect last_reply(269, ["next", "slates ivy kit lena"]) == """
+
+  game = Game(269)
+  expect play(edit game, ["next", "slates ivy kit lena"]) == """
     +- Ivy: carry -----------+ +- Kit: carry -----------+ +- Lena: carry ----------+
     |                        | |            1           | |                        |
     |            4  3        | |            2  6        | |            6  8        |
@@ -161,15 +157,15 @@ test "a carrying slate shows the ones column as its owner worked it" {
     """
 }
 
-// Otto has one lesson in the skill, and then an afternoon at it alone.
+// Otto has one lesson in the skill, and then an afternoon at it alone. Returns the evening's reply.
+fn play_ottos_day(edit game: Game, skill: Str) -> Text {
+  play(edit game, ["teach otto {skill}", "group terns otto", "set terns {skill}", "next"])
+}
+
 fn ottos_slate(seed: Int, skill: Str) -> Text {
-  last_reply(seed, [
-    "teach otto {skill}",
-    "group terns otto",
-    "set terns {skill}",
-    "next",
-    "slates otto",
-  ])
+  var game = Game(seed)
+  _ = play_ottos_day(edit game, skill)
+  play(edit game, ["slates otto"])
 }
 
 test "a multiplying slate shows the ones column as its owner worked it" {
@@ -221,15 +217,15 @@ test "a sum that a wrong table spoils is flagged at home time, in one line" {
     (393, "divide", "894 / 3 = 299"),
     (37, "fractions", "3/4 + 4/5 = 22/15"),
   )
-  evening =
-    last_reply(seed, ["teach otto {skill}", "group terns otto", "set terns {skill}", "next"])
+  var game = Game(seed)
+  evening = play_ottos_day(edit game, skill)
   expect evening.contains("\n  Otto   {sum}  <- WRONG\n\n== Day 2")
 }
 
 test "a wrong table makes mistakes in a quiz on fractions, the register and the examination" {
   var game = Game(38)
-  _ = game.hear("teach otto nell fractions")
-  expect game.hear("quiz otto fractions") == """
+  _ = play(edit game, ["teach otto nell fractions"])
+  expect play(edit game, ["quiz otto fractions"]) == """
     You set three sums in adding fractions, and watch the chalk.
       Otto   makes mistakes (finished 1, 0 right)
     +- Otto -----------------+
@@ -240,7 +236,7 @@ test "a wrong table makes mistakes in a quiz on fractions, the register and the 
     """
   expect game.school.record(:otto).mark(:fractions) == :mistaken
 
-  while not game.is_over() { _ = game.hear("next") }
+  while not game.is_over() { _ = play(edit game, ["next"]) }
   expect game.school.examination()[Int(Child.otto)].marks[Int(Skill.fractions)] == :mistaken
 }
 
@@ -256,9 +252,7 @@ test "a seed's year keeps its sums and its passes" {
     "next",
   ]
   var game = Game(34), evening = ""
-  while not game.is_over() {
-    for line in day { evening = game.hear(line) }
-  }
+  while not game.is_over() { evening = play(edit game, day) }
 
   for sum in ["Ada    5 on from 46", "Elsie  11 - 6", "Ivy    963 / 3", "Otto   1/2 + 4/7"] {
     expect evening.contains("{sum} = ")
@@ -270,8 +264,8 @@ test "a seed's year keeps its sums and its passes" {
 
 test "a child who is too old for the tutor is seen to work alone" {
   var game = Game(1)
-  _ = game.hear("tutor robins greta")
-  expect game.hear("next").contains("\n  Hugh worked alone.\n")
+  _ = play(edit game, ["tutor robins greta"])
+  expect play(edit game, ["next"]).contains("\n  Hugh worked alone.\n")
 }
 
 test "the morning and the room name just those who are away" (seed: u32) {
@@ -279,22 +273,22 @@ test "the morning and the room name just those who are away" (seed: u32) {
   while not game.is_over() {
     news = scenes.morning(game.school).join(" ")
     notices = news.split('.').filter(sentence => sentence.contains("Away for"))
-    room = game.hear("room")
+    room = play(edit game, ["room"])
     for child in Child.all {
       expect notices.any(notice => notice.contains(child.first_name)) == game.school.is_away(child)
       expect room.contains("{child.first_name} {child.age} (away)") == game.school.is_away(child)
     }
 
-    _ = game.hear("next")
+    _ = play(edit game, ["next"])
   }
 }
 
 test "an absent child is named in the lesson, and shows no slate" {
   var game = Game(1)
-  _ = game.hear("next")
+  _ = play(edit game, ["next"])
   absent = Child.all.filter(child => game.school.is_away(child))[0].first_name
-  expect game.hear("teach ada {absent} add").ends_with("{absent} missed it, being away.")
-  expect not game.hear("next").contains("\n  {absent} ")
+  expect play(edit game, ["teach ada {absent} add"]).ends_with("{absent} missed it, being away.")
+  expect not play(edit game, ["next"]).contains("\n  {absent} ")
 }
 
 test "any line at all gets an answer, unless it's blank" (verb: orders.Verb?, words: List<Text>) {
@@ -307,11 +301,11 @@ test "saving and resuming gives back no hour that was spent" {
   var game = Game(1)
   for hours in ["3 hours", "2 hours", "1 hour"] {
     expect game.prompt() == "[Day 1: {hours} left]"
-    for line in ["teach ada count", "save"] { _ = game.hear(line) }
+    _ = play(edit game, ["teach ada count", "save"])
     game = Game.resume()
   }
 
-  expect game.hear("teach ada count").starts_with("The morning is gone.")
+  expect play(edit game, ["teach ada count"]).starts_with("The morning is gone.")
 }
 
 // With so few seeds and days, games often tie with the save.
@@ -322,8 +316,8 @@ test "only 'save anyway' replaces a year of another seed or a later day" (moves:
   for move in moves {
     before = copy Fs.files.get("school.save")
     match move {
-      :next => if game.school.day < last_day { _ = game.hear("next") }
-      :teach => _ = game.hear("teach ada ben count")
+      :next => if game.school.day < last_day { _ = play(edit game, ["next"]) }
+      :teach => _ = play(edit game, ["teach ada ben count"])
       :begin(is_same_seed) => game = Game(if is_same_seed { 7 } else { -7 })
       :resume => if kept is some(year) {
         game = Game.resume()
@@ -341,7 +335,7 @@ test "only 'save anyway' replaces a year of another seed or a later day" (moves:
         expect Fs.files.get("school.save") == before
       }
       :save | :save_anyway => {
-        expect game.hear(if move is :save { "save" } else { "save anyway" })
+        expect play(edit game, [if move is :save { "save" } else { "save anyway" }])
           == "Day {game.school.day} is saved. Start with --resume to take it up again."
         expect save_file.read() == bytes.encode(game)
         kept = (game.seed, game.school.day)
@@ -352,18 +346,18 @@ test "only 'save anyway' replaces a year of another seed or a later day" (moves:
 
 test "no fault of the disk lets 'save' replace another year" {
   var first = Game(7), second = Game(8)
-  _ = first.hear("save")
+  _ = play(edit first, ["save"])
   Fs.failing_calls = [each(0..12)]
-  expect not second.hear("save").contains("is saved")
+  expect not play(edit second, ["save"]).contains("is saved")
   Fs.failing_calls = []
   expect Game.resume().seed == 7
 }
 
 test "'save anyway' goes ahead when the disk won't show what it's replacing" {
   var first = Game(7), second = Game(8)
-  _ = first.hear("save")
+  _ = play(edit first, ["save"])
   Fs.failing_calls = [0]
-  expect second.hear("save anyway").starts_with("Day 1 is saved.")
+  expect play(edit second, ["save anyway"]).starts_with("Day 1 is saved.")
   expect Game.resume().seed == 8
 }
 
@@ -377,7 +371,7 @@ test "'save' replaces a file that isn't a year, or that the player may not read"
 
   expect Game.resume() fails
   var game = Game(8)
-  expect game.hear("save").starts_with("Day 1 is saved.")
+  expect play(edit game, ["save"]).starts_with("Day 1 is saved.")
 }
 
 // This was written by a build from before there was a 'save anyway'.
@@ -386,7 +380,7 @@ const older_save: [u8] = embed "golden/seed-7-day-3.save"
 test "a save from an older build resumes, and is guarded" {
   Fs.files["school.save"] = copy older_save
   var game = Game(each(7, 8))
-  expect game.hear("save").starts_with("Not saved: school.save holds day 3 of seed 7.")
+  expect play(edit game, ["save"]).starts_with("Not saved: school.save holds day 3 of seed 7.")
   expect Game.resume().prompt() == "[Day 3: 2 hours left]"
 }
 
@@ -412,16 +406,16 @@ test "a year that's resumed every day goes just like one that's never saved" (
     lines = plan.orders()
     for at, line in lines {
       if at == Int(stop) % lines.size {
-        _ = resumed.hear("save")
+        _ = play(edit resumed, ["save"])
         resumed = Game.resume()
         expect resumed.opening("") == unbroken.opening("")
         for look in ["slates", "register", "log wrens robins swifts plovers quails terns"] {
-          expect resumed.hear(look) == unbroken.hear(look)
+          expect play(edit resumed, [look]) == play(edit unbroken, [look])
         }
       }
 
       expect resumed.prompt() == unbroken.prompt()
-      expect resumed.hear(line) == unbroken.hear(line)
+      expect play(edit resumed, [line]) == play(edit unbroken, [line])
     }
   }
 

@@ -1,28 +1,22 @@
 import ./game { Game }
-
-// Gives each order in turn, and returns the reply to the last.
-fn Game.play(edit self, lines: [Str]) -> Text {
-  var reply = ""
-  for line in lines { reply = @respond(line).join("\n") }
-  reply
-}
+import ./helpers { play }
 
 test "a page begins empty, and an empty table has none" {
   var game = Game(7)
-  expect game.play(["log ben ada"]) == """
+  expect play(edit game, ["log ben ada"]) == """
     Ada, 6
       Nothing yet.
     Ben, 6
       Nothing yet.
     """
-  expect game.play(["log terns"]) == "Nobody sits there."
-  expect game.play(["log zed"]) == "There's no child or group called 'zed'. Try 'room'."
+  expect play(edit game, ["log terns"]) == "Nobody sits there."
+  expect play(edit game, ["log zed"]) == "There's no child or group called 'zed'. Try 'room'."
 }
 
 test "each hour at the bench is entered in order" {
   var game = Game(7)
-  _ = game.play(["teach milo borrow", "correct milo gives-up", "quiz milo borrow"])
-  expect game.play(["log milo"]) == """
+  _ = play(edit game, ["teach milo borrow", "correct milo gives-up", "quiz milo borrow"])
+  expect play(edit game, ["log milo"]) == """
     Milo, 12
       Day 1   borrow     lesson: frowned
       Day 1   borrow     gives-up: cured
@@ -32,14 +26,14 @@ test "each hour at the bench is entered in order" {
 
 test "a child who is called while away misses the hour, unless it's refused" {
   var game = Game(7)
-  _ = game.play(["tutor robins nell", "next", "teach hugh ivy add", "teach wrens robins add"])
-  _ = game.play(["teach robins add", "quiz plovers times", "correct milo otto from-zero"])
-  expect game.play(["teach elsie count", "log hugh"]) == """
+  _ = play(edit game, ["tutor robins nell", "next", "teach hugh ivy add", "teach wrens robins add"])
+  _ = play(edit game, ["teach robins add", "quiz plovers times", "correct milo otto from-zero"])
+  expect play(edit game, ["teach elsie count", "log hugh"]) == """
     Hugh, 9
       Day 1   subtract   with Nell: right
       Day 2   add        missed the lesson
     """
-  expect game.play(["next", "log elsie hugh milo nell"]) == """
+  expect play(edit game, ["next", "log elsie hugh milo nell"]) == """
     Elsie, 8
       Day 1   subtract   with Nell: right
       Day 2   add        lesson: nodded
@@ -62,7 +56,7 @@ test "a child who is called while away misses the hour, unless it's refused" {
 
 test "a sum can be left unanswered, or be wrong with a doodle beside it" {
   var game = Game(7)
-  expect game.play(["tutor robins nell", "next", "log ben davy"]) == """
+  expect play(edit game, ["tutor robins nell", "next", "log ben davy"]) == """
     Ben, 6
       Day 1   count      alone: can't begin
     Davy, 7
@@ -76,17 +70,21 @@ test "a sum can be left unanswered, or be wrong with a doodle beside it" {
 
 test "a tutor is credited with just those who heed her, and works alone if none does" {
   var game = Game(1)
-  _ = game.play(["tutor robins greta", "tutor terns cora", "next"])
-  expect game.play(["log greta"]) == "Greta, 9\n  Day 1   subtract   tutored Elsie and Finn"
-  expect game.play(["log hugh"]).contains("Day 1   subtract   alone: ")
-  expect game.play(["log cora"]).contains("Day 1   count      alone: ")
+  _ = play(edit game, ["tutor robins greta", "tutor terns cora", "next"])
+  expect play(edit game, ["log greta"]) == "Greta, 9\n  Day 1   subtract   tutored Elsie and Finn"
+  expect play(edit game, ["log hugh"]).contains("Day 1   subtract   alone: ")
+  expect play(edit game, ["log cora"]).contains("Day 1   count      alone: ")
 }
 
 test "a long entry wraps under its own start, and a day of two figures keeps the columns" {
   var game = Game(3)
-  for _ in 0..9 { _ = game.play(["next"]) }
-  _ = game.play(["group wrens robins swifts plovers", "set wrens fractions", "tutor wrens otto"])
-  expect game.play(["next", "log otto"]).lines()[10..12] == [
+  for _ in 0..9 { _ = play(edit game, ["next"]) }
+  _ = play(edit game, [
+    "group wrens robins swifts plovers",
+    "set wrens fractions",
+    "tutor wrens otto",
+  ])
+  expect play(edit game, ["next", "log otto"]).lines()[10..12] == [
     "  Day 10  fractions  tutored Ada, Ben, Cora, Davy, Elsie, Finn, Greta, Hugh,",
     "                     Ivy, Jonah, Kit, Lena, Milo and Nell",
   ]
@@ -94,8 +92,8 @@ test "a long entry wraps under its own start, and a day of two figures keeps the
 
 test "pages come youngest first, and end with the slates of open doubts" {
   var game = Game(7)
-  _ = game.play(["teach wrens count", "teach robins add", "quiz plovers subtract"])
-  expect game.play(["tutor robins nell", "next", "L n, d b f"]) == """
+  _ = play(edit game, ["teach wrens count", "teach robins add", "quiz plovers subtract"])
+  expect play(edit game, ["tutor robins nell", "next", "L n, d b f"]) == """
     Ben, 6
       Day 1   count      lesson: nodded
       Day 1   count      alone: right
@@ -113,13 +111,13 @@ test "pages come youngest first, and end with the slates of open doubts" {
       Day 1   subtract   quiz: mastered
       Day 1   subtract   tutored Elsie, Finn, Greta and Hugh
     """
-  expect game.play(["log ivy"]) == "Ivy, 10\n  Day 1   carry      alone: can't begin"
+  expect play(edit game, ["log ivy"]) == "Ivy, 10\n  Day 1   carry      alone: can't begin"
 }
 
 test "a doubt keeps its slate until a mistake that can show there is cured" {
   var game = Game(27)
-  _ = game.play(["next", "correct ivy lost-carry", "set swifts place", "next"])
-  expect game.play(["log ivy"]) == """
+  _ = play(edit game, ["next", "correct ivy lost-carry", "set swifts place", "next"])
+  expect play(edit game, ["log ivy"]) == """
     Ivy, 10
       Day 1   carry      alone: WRONG
       Day 2   carry      lost-carry: not theirs
@@ -133,7 +131,7 @@ test "a doubt keeps its slate until a mistake that can show there is cured" {
     | 4 + 7 = 1              |
     +- WRONG: it's 31 -------+
     """
-  expect game.play(["correct ivy ten-fingers", "log ivy"]) == """
+  expect play(edit game, ["correct ivy ten-fingers", "log ivy"]) == """
     Ivy, 10
       Day 1   carry      alone: WRONG
       Day 2   carry      lost-carry: not theirs
@@ -144,8 +142,10 @@ test "a doubt keeps its slate until a mistake that can show there is cured" {
 
 test "two right sums settle a doubt only for a child who has had help" {
   var game = Game(406)
-  _ = game.play(["next", "tutor robins otto", "next", "tutor robins none", "set robins count"])
-  expect game.play(["next", "log finn ada"]) == """
+  _ = play(edit game, [
+    "next", "tutor robins otto", "next", "tutor robins none", "set robins count",
+  ])
+  expect play(edit game, ["next", "log finn ada"]) == """
     Ada, 6
       Day 1   count      alone: WRONG
       Day 2   count      alone: right
@@ -163,7 +163,7 @@ test "two right sums settle a doubt only for a child who has had help" {
     | 13 12 11 9 8 7         |
     +- WRONG: it's 8 --------+
     """
-  expect game.play(["set robins subtract", "next", "log finn ada"]) == """
+  expect play(edit game, ["set robins subtract", "next", "log finn ada"]) == """
     Ada, 6
       Day 1   count      alone: WRONG
       Day 2   count      alone: right
@@ -183,8 +183,8 @@ test "two right sums settle a doubt only for a child who has had help" {
 
 test "a lesson that's followed settles a doubt, but a quiet child's nod doesn't" {
   var game = Game(960)
-  _ = game.play(["next", "teach ada ben count", "teach ada ben count", "teach ada ben count"])
-  expect game.play(["log ada ben"]) == """
+  _ = play(edit game, ["next", "teach ada ben count", "teach ada ben count", "teach ada ben count"])
+  expect play(edit game, ["log ada ben"]) == """
     Ada, 6
       Day 1   count      alone: WRONG
       Day 2   count      lesson: frowned
@@ -200,8 +200,8 @@ test "a lesson that's followed settles a doubt, but a quiet child's nod doesn't"
     | 28 29 20 21            |
     +- WRONG: it's 31 -------+
     """
-  _ = game.play(["set wrens add", "next", "teach ben add", "teach ben add", "quiz ben add"])
-  expect game.play(["log ada ben"]) == """
+  _ = play(edit game, ["set wrens add", "next", "teach ben add", "teach ben add", "quiz ben add"])
+  expect play(edit game, ["log ada ben"]) == """
     Ada, 6
       Day 1   count      alone: WRONG
       Day 2   count      lesson: frowned
@@ -222,8 +222,8 @@ test "a lesson that's followed settles a doubt, but a quiet child's nod doesn't"
 
 test "a doubt keeps a quiz's last wrong slate, until a later one takes its place" {
   var game = Game(3)
-  _ = game.play(["quiz otto times", "quiz otto multiply", "teach otto multiply"])
-  expect game.play(["group terns otto", "set terns multiply", "next", "log otto"]) == """
+  _ = play(edit game, ["quiz otto times", "quiz otto multiply", "teach otto multiply"])
+  expect play(edit game, ["group terns otto", "set terns multiply", "next", "log otto"]) == """
     Otto, 13
       Day 1   times      quiz: makes mistakes
       Day 1   multiply   quiz: makes mistakes
@@ -242,7 +242,7 @@ test "a doubt keeps a quiz's last wrong slate, until a later one takes its place
 
 test "help lists the log among the free orders" {
   var game = Game(7)
-  expect game.play(["help"]).lines()[11..14] == [
+  expect play(edit game, ["help"]).lines()[11..14] == [
     "  register             what your quizzes have shown",
     "  log [WHO]            what you've seen so far, of everyone or of each child",
     "  book [SKILL]         the skills, or the usual mistakes in one",
@@ -251,7 +251,7 @@ test "help lists the log among the free orders" {
 
 test "the chart begins blank" {
   var game = Game(7)
-  expect game.play(["log"]) == """
+  expect play(edit game, ["log"]) == """
               cou add sub pla car bor tim mul div fra
     Ada    6   .   .   .   .   .   .   .   .   .   .
     Ben    6   .   .   .   .   .   .   .   .   .   .
@@ -276,8 +276,8 @@ test "the chart begins blank" {
 
 test "the chart shows who has mastered a skill, who seemed sure and who is in doubt" {
   var game = Game(7)
-  _ = game.play(["teach wrens count", "teach robins add", "quiz plovers subtract"])
-  expect game.play(["tutor robins nell", "next", "log"]) == """
+  _ = play(edit game, ["teach wrens count", "teach robins add", "quiz plovers subtract"])
+  expect play(edit game, ["tutor robins nell", "next", "log"]) == """
               cou add sub pla car bor tim mul div fra
     Ada    6   2   .   .   .   .   .   .   .   .   .
     Ben    6   2   .   .   .   .   .   .   .   .   .
@@ -305,9 +305,9 @@ test "the chart shows who has mastered a skill, who seemed sure and who is in do
 
 test "the chart counts nothing that a child missed" {
   var game = Game(7)
-  _ = game.play(["tutor robins nell", "next", "teach hugh ivy add", "teach wrens robins add"])
-  _ = game.play(["teach robins add", "quiz plovers times", "correct milo otto from-zero"])
-  expect game.play(["teach elsie count", "next", "log"]) == """
+  _ = play(edit game, ["tutor robins nell", "next", "teach hugh ivy add", "teach wrens robins add"])
+  _ = play(edit game, ["teach robins add", "quiz plovers times", "correct milo otto from-zero"])
+  expect play(edit game, ["teach elsie count", "next", "log"]) == """
               cou add sub pla car bor tim mul div fra
     Ada    6   2   .   .   .   .   .   .   .   .   .
     Ben    6   2   .   .   .   .   .   .   .   .   .
@@ -335,10 +335,14 @@ test "the chart counts nothing that a child missed" {
 
 test "a doubt is listed with all whom the child has tutored in that skill" {
   var game = Game(3)
-  _ = game.play(["quiz otto times", "quiz otto multiply", "teach otto multiply"])
-  _ = game.play(["group terns otto", "set terns multiply", "next"])
-  _ = game.play(["group wrens robins swifts plovers terns", "set wrens times", "tutor wrens otto"])
-  expect game.play(["next", "log otto"]) == """
+  _ = play(edit game, ["quiz otto times", "quiz otto multiply", "teach otto multiply"])
+  _ = play(edit game, ["group terns otto", "set terns multiply", "next"])
+  _ = play(edit game, [
+    "group wrens robins swifts plovers terns",
+    "set wrens times",
+    "tutor wrens otto",
+  ])
+  expect play(edit game, ["next", "log otto"]) == """
     Otto, 13
       Day 1   times      quiz: makes mistakes
       Day 1   multiply   quiz: makes mistakes
@@ -355,7 +359,7 @@ test "a doubt is listed with all whom the child has tutored in that skill" {
     |                        | | 7 x 4 = 22             |
     +- WRONG: it's 63 -------+ +- WRONG: it's 188 ------+
     """
-  expect game.play(["log"]) == """
+  expect play(edit game, ["log"]) == """
               cou add sub pla car bor tim mul div fra
     Ada    6   1   .   .   .   .   .   1!  .   .   .
     Ben    6   1   .   .   .   .   .   1!  .   .   .
@@ -388,7 +392,7 @@ test "a doubt is listed with all whom the child has tutored in that skill" {
 }
 
 fn Game.row_after(edit self, lines: [Str], child: Child) -> Text {
-  _ = @play(lines)
+  _ = play(edit self, lines)
   @respond("log")[1 + Int(child)]
 }
 
@@ -409,24 +413,24 @@ test "a star outlasts tutoring and a correction that wasn't needed, but a # stan
 
 test "a table warns of a tutor who is in doubt in its exercise, until the doubt is settled" {
   var game = Game(1)
-  expect game.play(["quiz otto times", "tutor terns otto"])
+  expect play(edit game, ["quiz otto times", "tutor terns otto"])
     == "Terns: borrow, tutored by Otto (an empty table)"
-  expect game.play(["set terns times"]) == """
+  expect play(edit game, ["set terns times"]) == """
     Terns: times, tutored by Otto (an empty table)
       Otto went wrong in times on day 1.
     """
-  expect game.play(["tutor plovers otto"]) == """
+  expect play(edit game, ["tutor plovers otto"]) == """
     Plovers: times, tutored by Otto
       Milo 12, Nell 12, Otto 13
       Otto went wrong in times on day 1.
     That leaves the Terns with no tutor.
     """
-  expect game.play(["group plovers ada"]) == """
+  expect play(edit game, ["group plovers ada"]) == """
     Plovers: times, tutored by Otto
       Ada 6, Milo 12, Nell 12, Otto 13
       Otto went wrong in times on day 1.
     """
-  expect game.play(["next", "room"]) == """
+  expect play(edit game, ["next", "room"]) == """
     Wrens: count, no tutor
       Ben 6, Cora 7, Davy 7
     Robins: subtract, no tutor
@@ -439,7 +443,7 @@ test "a table warns of a tutor who is in doubt in its exercise, until the doubt 
     Quails: add, no tutor (an empty table)
     Terns: times, no tutor (an empty table)
     """
-  expect game.play(["log"]) == """
+  expect play(edit game, ["log"]) == """
               cou add sub pla car bor tim mul div fra
     Ada    6   .   .   .   .   .   .   1   .   .   .
     Ben    6   1   .   .   .   .   .   .   .   .   .
@@ -463,11 +467,11 @@ test "a table warns of a tutor who is in doubt in its exercise, until the doubt 
       Finn went wrong in subtract on day 1.
       Otto went wrong in times on day 1. Has tutored Ada, Milo and Nell in it.
     """
-  expect game.play(["correct otto tail-off", "group plovers ben"]) == """
+  expect play(edit game, ["correct otto tail-off", "group plovers ben"]) == """
     Plovers: times, tutored by Otto
       Ada 6, Ben 6, Milo 12, Nell 12 (away), Otto 13
     """
-  expect game.play(["log otto"]) == """
+  expect play(edit game, ["log otto"]) == """
     Otto, 13
       Day 1   times      quiz: makes mistakes
       Day 1   times      tutored Ada, Milo and Nell
@@ -477,7 +481,7 @@ test "a table warns of a tutor who is in doubt in its exercise, until the doubt 
 
 test "the warning comes last in a description, even of a tutor who is away" {
   var game = Game(27)
-  expect game.play(["next", "tutor robins greta"]) == """
+  expect play(edit game, ["next", "tutor robins greta"]) == """
     Robins: subtract, tutored by Greta
       Elsie 8 (away), Finn 8, Greta 9 (away), Hugh 9
       Hugh won't heed Greta. A pupil must be younger, and not a tutor.

@@ -2,6 +2,7 @@
 // it. So the real one tells nothing that the teacher couldn't see.
 import random { Rng }
 import ./game { Game }
+import ./helpers { pick, play }
 import ./prose { names }
 import ./seating { Group }
 
@@ -21,8 +22,6 @@ type Player {
   jotted: Map<Child, Text> = Map(),
   squares: Map<(Child, Skill), Square> = Map(),
 }
-
-fn Player.say(edit self, line: Str) -> Text { @game.respond(line).join("\n") }
 
 fn unwrapped(text: Str) -> Text { text.words().list().join(" ") }
 
@@ -121,7 +120,7 @@ fn Player.correct(edit self, who: Str, flaw: Flaw) {
 
 // Each "(away)" in the room belongs to the last child and the last skill that were named.
 fn Player.jot_absences(edit self) {
-  room = @say("room").lower_ascii().replace(",", "")
+  room = play(edit @game, ["room"]).lower_ascii().replace(",", "")
   var child = Child.ada, skill = Skill.count
   for word in room.words() {
     child = Child.from_name(word) else child
@@ -132,7 +131,7 @@ fn Player.jot_absences(edit self) {
 
 fn Player.end_day(edit self) {
   @jot_absences()
-  reply = @say("next")
+  reply = play(edit @game, ["next"])
   (glance, _) = reply.cut_text("\n\n")
   tables = glance.replace("\n  ", "|")
   for text in tables.lines()[1..] {
@@ -167,7 +166,7 @@ fn Player.square(self, child: Child, skill: Skill) -> Square {
 }
 
 fn Player.expect_same_page(edit self, child: Child) {
-  page = @say("log {child.name}")
+  page = play(edit @game, ["log {child.name}"])
   (entries, _) = page.cut('+')
   expect unwrapped(entries)
     == "{child.first_name}, {child.age}{@jotted.get(child) else " Nothing yet."}"
@@ -212,8 +211,6 @@ fn Player.expect_same_chart(edit self) {
     == if doubts.is_empty() { "Nobody is in doubt." } else { "In doubt:{doubts}" }
 }
 
-fn pick<T: Copy>(items: [T], edit rng: Rng) -> T { items[rng.below(items.size)] }
-
 // Some of these are refused: the bench can be empty or too full, and the morning can be gone.
 fn Player.give_any_order(edit self, skills: [Skill], edit rng: Rng) {
   size = rng.between(1, 7)
@@ -224,9 +221,9 @@ fn Player.give_any_order(edit self, skills: [Skill], edit rng: Rng) {
     0 => @teach(who, skill)
     1 => @quiz(who, skill)
     2 => @correct(who, pick(skill.flaws(), edit rng))
-    3 => _ = @say("group {group} {pick(Child.all, edit rng).name}")
-    4 => _ = @say("set {group} {skill.name}")
-    else => _ = @say("tutor {group} {pick(Child.all, edit rng).name}")
+    3 => _ = play(edit @game, ["group {group} {pick(Child.all, edit rng).name}"])
+    4 => _ = play(edit @game, ["set {group} {skill.name}"])
+    else => _ = play(edit @game, ["tutor {group} {pick(Child.all, edit rng).name}"])
   }
 }
 

@@ -1,4 +1,4 @@
-import ./minds { master_of, ready_for, sure_of }
+import ./sample_minds { master_of, ready_for, sure_of }
 
 test "no amount of work makes up for a missing foundation" {
   var child = master_of(:add)

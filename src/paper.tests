@@ -1,4 +1,4 @@
-import ./minds { master_of, ready_for, sure_of }
+import ./sample_minds { master_of, ready_for, sure_of }
 
 test "a paper finds out any firm mistake, and passes a master" (seed: u32, flaw: Flaw) {
   var rng = random.new(seed)

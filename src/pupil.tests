@@ -1,5 +1,5 @@
 import ./mind { Belief }
-import ./minds { master_of, ready_for, sure_of }
+import ./sample_minds { master_of, ready_for, sure_of }
 
 fn average(beliefs: Mind) -> Pupil {
   mistakes = beliefs.flaws().map(flaw => Mistake { flaw, origin: :brought })

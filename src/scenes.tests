@@ -1,5 +1,5 @@
 import ./mind { Mind }
-import ./minds { master_of, sure_of }
+import ./sample_minds { master_of, sure_of }
 import ./slate { attempt }
 
 test "a quiz shows each mark and each mistaken slate under its owner's name" {

@@ -1,3 +1,4 @@
+import ./helpers { pick }
 import ./pupil { Mistake }
 import ./seating { Group }
 import ./working { work }
@@ -188,8 +189,6 @@ test "the autumn figure is what that child had mastered on the first day" (seed:
 
   expect school.examination().map(outcome => outcome.mastered_in_autumn) == first_day
 }
-
-fn pick<T: Copy>(items: [T], edit rng: Rng) -> T { items[rng.below(items.size)] }
 
 fn School.expect_own_work(self, child: Child, slate: Slate) {
   expect slate == attempt(@pupil(child).mind, slate.problem)

@@ -1,7 +1,7 @@
 import random
 import ./exam { examine }
 import ./mind { Mind }
-import ./minds { master_of, sure_of }
+import ./sample_minds { master_of, sure_of }
 import ./paper { Mark, Paper }
 import ./pupil { Pupil }
 import ./skills { Skill }
