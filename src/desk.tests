@@ -1,3 +1,6 @@
+import ./game { Game }
+import ./helpers { play }
+
 test "the register shows only what a quiz has found" {
   var school = School(1)
   expect register(school, Seating())[15]
@@ -15,6 +18,16 @@ test "a group says who won't heed its tutor" {
     "  Milo 12, Nell 12, Otto 13",
     "  Milo and Otto won't heed Nell. A pupil must be younger, and not a tutor.",
   ]
+}
+
+test "a crowded table keeps each child with their age" {
+  var game = Game(3)
+  expect play(edit game, ["next", "group wrens robins swifts plovers"]) == """
+    Wrens: count, no tutor
+      Ada 6, Ben 6, Cora 7, Davy 7, Elsie 8, Finn 8 (away), Greta 9, Hugh 9,
+      Ivy 10 (away), Jonah 10, Kit 11 (away), Lena 11, Milo 12, Nell 12 (away),
+      Otto 13
+    """
 }
 
 fn row_of(seats: [Text], start: Int, end: Int) -> Text {
@@ -45,6 +58,85 @@ test "a table's lines hold whole children, and as many as fit in 78 columns" (
     expect shown == seats.size
     school.end_day(seating)
   }
+}
+
+test "a table warns of a tutor who is in doubt in its exercise, until the doubt is settled" {
+  var game = Game(1)
+  expect play(edit game, ["quiz otto times", "tutor terns otto"])
+    == "Terns: borrow, tutored by Otto (an empty table)"
+  expect play(edit game, ["set terns times"]) == """
+    Terns: times, tutored by Otto (an empty table)
+      Otto went wrong in times on day 1.
+    """
+  expect play(edit game, ["tutor plovers otto"]) == """
+    Plovers: times, tutored by Otto
+      Milo 12, Nell 12, Otto 13
+      Otto went wrong in times on day 1.
+    That leaves the Terns with no tutor.
+    """
+  expect play(edit game, ["group plovers ada"]) == """
+    Plovers: times, tutored by Otto
+      Ada 6, Milo 12, Nell 12, Otto 13
+      Otto went wrong in times on day 1.
+    """
+  expect play(edit game, ["next", "room"]) == """
+    Wrens: count, no tutor
+      Ben 6, Cora 7, Davy 7
+    Robins: subtract, no tutor
+      Elsie 8, Finn 8 (away), Greta 9, Hugh 9
+    Swifts: carry, no tutor
+      Ivy 10 (away), Jonah 10, Kit 11 (away), Lena 11
+    Plovers: times, tutored by Otto
+      Ada 6, Milo 12, Nell 12 (away), Otto 13
+      Otto went wrong in times on day 1.
+    Quails: add, no tutor (an empty table)
+    Terns: times, no tutor (an empty table)
+    """
+  expect play(edit game, ["log"]) == """
+              cou add sub pla car bor tim mul div fra
+    Ada    6   .   .   .   .   .   .   1   .   .   .
+    Ben    6   1   .   .   .   .   .   .   .   .   .
+    Cora   7   1*  .   .   .   .   .   .   .   .   .
+    Davy   7   1!  .   .   .   .   .   .   .   .   .
+    Elsie  8   .   .   1   .   .   .   .   .   .   .
+    Finn   8   .   .   1!  .   .   .   .   .   .   .
+    Greta  9   .   .   1*  .   .   .   .   .   .   .
+    Hugh   9   .   .   1   .   .   .   .   .   .   .
+    Ivy   10   .   .   .   .   1   .   .   .   .   .
+    Jonah 10   .   .   .   .   1   .   .   .   .   .
+    Kit   11   .   .   .   .   1   .   .   .   .   .
+    Lena  11   .   .   .   .   1*  .   .   .   .   .
+    Milo  12   .   .   .   .   .   .   1   .   .   .
+    Nell  12   .   .   .   .   .   .   1   .   .   .
+    Otto  13   .   .   .   .   .   .   1!  .   .   .
+    Each number counts lessons and afternoons.
+    # mastered in the register  * seemed sure  ! in doubt
+    In doubt:
+      Davy went wrong in count on day 1.
+      Finn went wrong in subtract on day 1.
+      Otto went wrong in times on day 1. Has tutored Ada, Milo and Nell in it.
+    """
+  expect play(edit game, ["correct otto tail-off", "group plovers ben"]) == """
+    Plovers: times, tutored by Otto
+      Ada 6, Ben 6, Milo 12, Nell 12 (away), Otto 13
+    """
+  expect play(edit game, ["log otto"]) == """
+    Otto, 13
+      Day 1   times      quiz: makes mistakes
+      Day 1   times      tutored Ada, Milo and Nell
+      Day 2   times      tail-off: cured
+    """
+}
+
+test "the warning comes last in a description, even of a tutor who is away" {
+  var game = Game(27)
+  expect play(edit game, ["next", "tutor robins greta"]) == """
+    Robins: subtract, tutored by Greta
+      Elsie 8 (away), Finn 8, Greta 9 (away), Hugh 9
+      Hugh won't heed Greta. A pupil must be younger, and not a tutor.
+      Greta went wrong in subtract on day 1.
+    Greta is away, so today they'll work alone.
+    """
 }
 
 test "a slate is drawn under its owner's name" {

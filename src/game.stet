@@ -17,7 +17,7 @@ import ./spring
 
 pub type Game {
   seed: Int,
-  school: School,
+  pub readonly school: School,
   seating: Seating = Seating(),
   logbook: Logbook = Logbook(),
   has_quit: Bool = false,

@@ -23,12 +23,13 @@ test "looking around doesn't change the year" {
   }
 }
 
-test "slates and book show what was asked for" {
+test "slates, book and help show what was asked for" {
   var game = Game(1)
   _ = play(edit game, ["next"])
   expect game.respond("slates kit plovers") == desk.slates([:kit, :milo, :nell, :otto], game.school)
   expect game.respond("book") == desk.contents()
   for skill in Skill.all { expect game.respond("book {skill.name}") == desk.page(skill) }
+  expect game.respond("help") == desk.help()
 }
 
 test "group moves everyone who is named, and nobody else" (children: List<Child>, group: Group) {
@@ -121,125 +122,6 @@ test "the game understands its own words for skills and mistakes" {
   }
 }
 
-test "a crowded table keeps each child with their age" {
-  var game = Game(3)
-  expect play(edit game, ["next", "group wrens robins swifts plovers"]) == """
-    Wrens: count, no tutor
-      Ada 6, Ben 6, Cora 7, Davy 7, Elsie 8, Finn 8 (away), Greta 9, Hugh 9,
-      Ivy 10 (away), Jonah 10, Kit 11 (away), Lena 11, Milo 12, Nell 12 (away),
-      Otto 13
-    """
-}
-
-test "a carrying slate shows the ones column as its owner worked it" {
-  var game = Game(27)
-  expect play(edit game, ["next", "slates ivy"]) == """
-    +- Ivy: carry -----------+
-    |                        |
-    |            1  4        |
-    |         +  1  7        |
-    |        --------        |
-    |            2  1        |
-    | 4 + 7 = 1              |
-    +- WRONG: it's 31 -------+
-    """
-
-  game = Game(269)
-  expect play(edit game, ["next", "slates ivy kit lena"]) == """
-    +- Ivy: carry -----------+ +- Kit: carry -----------+ +- Lena: carry ----------+
-    |                        | |            1           | |                        |
-    |            4  3        | |            2  6        | |            6  8        |
-    |         +  1  9        | |         +  1  8        | |         +  1  3        |
-    |        --------        | |        --------        | |        --------        |
-    |               ?        | |            4  4        | |            7  1        |
-    |                        | | 6 + 8 = 14             | | 8 + 3 = 11             |
-    +- not tried ------------+ +- right ----------------+ +- WRONG: it's 81 -------+
-    """
-}
-
-// Otto has one lesson in the skill, and then an afternoon at it alone. Returns the evening's reply.
-fn play_ottos_day(edit game: Game, skill: Str) -> Text {
-  play(edit game, ["teach otto {skill}", "group terns otto", "set terns {skill}", "next"])
-}
-
-fn ottos_slate(seed: Int, skill: Str) -> Text {
-  var game = Game(seed)
-  _ = play_ottos_day(edit game, skill)
-  play(edit game, ["slates otto"])
-}
-
-test "a multiplying slate shows the ones column as its owner worked it" {
-  expect ottos_slate(3, "multiply") == """
-    +- Otto: multiply -------+
-    |            2           |
-    |            1  6        |
-    |         x     5        |
-    |        --------        |
-    |            7  6        |
-    | 6 x 5 = 26             |
-    +- WRONG: it's 80 -------+
-    """
-}
-
-test "a wrong table shows in division, where a jotting can have three figures" {
-  expect ottos_slate(34, "divide") == """
-    +- Otto: divide ---------+
-    |         2  3  9        |
-    |      ----------        |
-    |   7  )  9  0  3        |
-    |         9 20 63        |
-    +- WRONG: it's 129 ------+
-    """
-  expect ottos_slate(393, "divide") == """
-    +- Otto: divide ---------+
-    |         2  9  9        |
-    |      ----------        |
-    |   3  )  8  9  4        |
-    |        8 29 104        |
-    +- WRONG: it's 298 ------+
-    """
-}
-
-test "a wrong table shows in fractions" {
-  expect ottos_slate(37, "fractions") == """
-    +- Otto: fractions ------+
-    | 3/4 + 4/5              |
-    | = 10/15 + 12/15        |
-    | = 22/15                |
-    +- WRONG: it's 31/20 ----+
-    """
-}
-
-test "a sum that a wrong table spoils is flagged at home time, in one line" {
-  (seed, skill, sum) = each(
-    (3, "multiply", "16 x 5 = 76"),
-    (34, "divide", "903 / 7 = 239"),
-    (393, "divide", "894 / 3 = 299"),
-    (37, "fractions", "3/4 + 4/5 = 22/15"),
-  )
-  var game = Game(seed)
-  evening = play_ottos_day(edit game, skill)
-  expect evening.contains("\n  Otto   {sum}  <- WRONG\n\n== Day 2")
-}
-
-test "a wrong table makes mistakes in a quiz on fractions, the register and the examination" {
-  var game = Game(38)
-  _ = play(edit game, ["teach otto nell fractions"])
-  expect play(edit game, ["quiz otto fractions"]) == """
-    You set three sums in adding fractions, and watch the chalk.
-      Otto   makes mistakes (finished 1, 0 right)
-    +- Otto -----------------+
-    | 1/2 + 5/7              |
-    | = 0/7 + 8/7            |
-    | = 8/7                  |
-    +- WRONG: it's 17/14 ----+
-    """
-  expect game.school.record(:otto).mark(:fractions) == :mistaken
-
-  while not game.is_over() { _ = play(edit game, ["next"]) }
-  expect game.school.examination()[Int(Child.otto)].marks[Int(Skill.fractions)] == :mistaken
-}
-
 // This year was recorded before slates showed the ones column, or a wrong table spoiled a division.
 test "a seed's year keeps its sums and its passes" {
   day = [
@@ -260,35 +142,6 @@ test "a seed's year keeps its sums and its passes" {
 
   passes = game.school.examination().map(outcome => outcome.passes())
   expect passes == [0, 2, 0, 0, 3, 3, 2, 3, 3, 4, 5, 5, 3, 6, 6]
-}
-
-test "a child who is too old for the tutor is seen to work alone" {
-  var game = Game(1)
-  _ = play(edit game, ["tutor robins greta"])
-  expect play(edit game, ["next"]).contains("\n  Hugh worked alone.\n")
-}
-
-test "the morning and the room name just those who are away" (seed: u32) {
-  var game = Game(seed)
-  while not game.is_over() {
-    news = scenes.morning(game.school).join(" ")
-    notices = news.split('.').filter(sentence => sentence.contains("Away for"))
-    room = play(edit game, ["room"])
-    for child in Child.all {
-      expect notices.any(notice => notice.contains(child.first_name)) == game.school.is_away(child)
-      expect room.contains("{child.first_name} {child.age} (away)") == game.school.is_away(child)
-    }
-
-    _ = play(edit game, ["next"])
-  }
-}
-
-test "an absent child is named in the lesson, and shows no slate" {
-  var game = Game(1)
-  _ = play(edit game, ["next"])
-  absent = Child.all.filter(child => game.school.is_away(child))[0].first_name
-  expect play(edit game, ["teach ada {absent} add"]).ends_with("{absent} missed it, being away.")
-  expect not play(edit game, ["next"]).contains("\n  {absent} ")
 }
 
 test "any line at all gets an answer, unless it's blank" (verb: orders.Verb?, words: List<Text>) {

@@ -240,15 +240,6 @@ test "a doubt keeps a quiz's last wrong slate, until a later one takes its place
     """
 }
 
-test "help lists the log among the free orders" {
-  var game = Game(7)
-  expect play(edit game, ["help"]).lines()[11..14] == [
-    "  register             what your quizzes have shown",
-    "  log [WHO]            what you've seen so far, of everyone or of each child",
-    "  book [SKILL]         the skills, or the usual mistakes in one",
-  ]
-}
-
 test "the chart begins blank" {
   var game = Game(7)
   expect play(edit game, ["log"]) == """
@@ -409,83 +400,4 @@ test "a star outlasts tutoring and a correction that wasn't needed, but a # stan
   expect game.row_after(orders, :cora).starts_with("Cora   7   2*  .")
   expect game.row_after(["quiz cora count", "teach cora count"], :cora)
     .starts_with("Cora   7   #   .")
-}
-
-test "a table warns of a tutor who is in doubt in its exercise, until the doubt is settled" {
-  var game = Game(1)
-  expect play(edit game, ["quiz otto times", "tutor terns otto"])
-    == "Terns: borrow, tutored by Otto (an empty table)"
-  expect play(edit game, ["set terns times"]) == """
-    Terns: times, tutored by Otto (an empty table)
-      Otto went wrong in times on day 1.
-    """
-  expect play(edit game, ["tutor plovers otto"]) == """
-    Plovers: times, tutored by Otto
-      Milo 12, Nell 12, Otto 13
-      Otto went wrong in times on day 1.
-    That leaves the Terns with no tutor.
-    """
-  expect play(edit game, ["group plovers ada"]) == """
-    Plovers: times, tutored by Otto
-      Ada 6, Milo 12, Nell 12, Otto 13
-      Otto went wrong in times on day 1.
-    """
-  expect play(edit game, ["next", "room"]) == """
-    Wrens: count, no tutor
-      Ben 6, Cora 7, Davy 7
-    Robins: subtract, no tutor
-      Elsie 8, Finn 8 (away), Greta 9, Hugh 9
-    Swifts: carry, no tutor
-      Ivy 10 (away), Jonah 10, Kit 11 (away), Lena 11
-    Plovers: times, tutored by Otto
-      Ada 6, Milo 12, Nell 12 (away), Otto 13
-      Otto went wrong in times on day 1.
-    Quails: add, no tutor (an empty table)
-    Terns: times, no tutor (an empty table)
-    """
-  expect play(edit game, ["log"]) == """
-              cou add sub pla car bor tim mul div fra
-    Ada    6   .   .   .   .   .   .   1   .   .   .
-    Ben    6   1   .   .   .   .   .   .   .   .   .
-    Cora   7   1*  .   .   .   .   .   .   .   .   .
-    Davy   7   1!  .   .   .   .   .   .   .   .   .
-    Elsie  8   .   .   1   .   .   .   .   .   .   .
-    Finn   8   .   .   1!  .   .   .   .   .   .   .
-    Greta  9   .   .   1*  .   .   .   .   .   .   .
-    Hugh   9   .   .   1   .   .   .   .   .   .   .
-    Ivy   10   .   .   .   .   1   .   .   .   .   .
-    Jonah 10   .   .   .   .   1   .   .   .   .   .
-    Kit   11   .   .   .   .   1   .   .   .   .   .
-    Lena  11   .   .   .   .   1*  .   .   .   .   .
-    Milo  12   .   .   .   .   .   .   1   .   .   .
-    Nell  12   .   .   .   .   .   .   1   .   .   .
-    Otto  13   .   .   .   .   .   .   1!  .   .   .
-    Each number counts lessons and afternoons.
-    # mastered in the register  * seemed sure  ! in doubt
-    In doubt:
-      Davy went wrong in count on day 1.
-      Finn went wrong in subtract on day 1.
-      Otto went wrong in times on day 1. Has tutored Ada, Milo and Nell in it.
-    """
-  expect play(edit game, ["correct otto tail-off", "group plovers ben"]) == """
-    Plovers: times, tutored by Otto
-      Ada 6, Ben 6, Milo 12, Nell 12 (away), Otto 13
-    """
-  expect play(edit game, ["log otto"]) == """
-    Otto, 13
-      Day 1   times      quiz: makes mistakes
-      Day 1   times      tutored Ada, Milo and Nell
-      Day 2   times      tail-off: cured
-    """
-}
-
-test "the warning comes last in a description, even of a tutor who is away" {
-  var game = Game(27)
-  expect play(edit game, ["next", "tutor robins greta"]) == """
-    Robins: subtract, tutored by Greta
-      Elsie 8 (away), Finn 8, Greta 9 (away), Hugh 9
-      Hugh won't heed Greta. A pupil must be younger, and not a tutor.
-      Greta went wrong in subtract on day 1.
-    Greta is away, so today they'll work alone.
-    """
 }

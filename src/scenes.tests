@@ -1,3 +1,5 @@
+import ./game { Game }
+import ./helpers { play }
 import ./mind { Mind }
 import ./sample_minds { master_of, sure_of }
 import ./slate { attempt }
@@ -85,8 +87,37 @@ test "home time shows the slate of each child who did an exercise, under their n
   }
 }
 
+test "a child who is too old for the tutor is seen to work alone" {
+  var game = Game(1)
+  _ = play(edit game, ["tutor robins greta"])
+  expect play(edit game, ["next"]).contains("\n  Hugh worked alone.\n")
+}
+
+test "an absent child is named in the lesson, and shows no slate" {
+  var game = Game(1)
+  _ = play(edit game, ["next"])
+  absent = Child.all.filter(child => game.school.is_away(child))[0].first_name
+  expect play(edit game, ["teach ada {absent} add"]).ends_with("{absent} missed it, being away.")
+  expect not play(edit game, ["next"]).contains("\n  {absent} ")
+}
+
 test "the morning warns of tomorrow's harvest" (seed: u32) {
   school = School(seed)
   leavers = Child.all.filter(child => school.almanac.is_away(child, 2))
   expect morning(school)[2..].join(" ") == "Tomorrow the barley harvest will take {names(leavers)}."
+}
+
+test "the morning and the room name just those who are away" (seed: u32) {
+  var game = Game(seed)
+  while not game.is_over() {
+    news = morning(game.school).join(" ")
+    notices = news.split('.').filter(sentence => sentence.contains("Away for"))
+    room = play(edit game, ["room"])
+    for child in Child.all {
+      expect notices.any(notice => notice.contains(child.first_name)) == game.school.is_away(child)
+      expect room.contains("{child.first_name} {child.age} (away)") == game.school.is_away(child)
+    }
+
+    _ = play(edit game, ["next"])
+  }
 }
