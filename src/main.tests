@@ -6,6 +6,20 @@ import server/scenarios {
 
 fn with_program(scene: fn()) { scenarios.run(main, autostart: false, scene) }
 
+// Plays a game that has to end well, and returns all that it printed.
+fn sitting(arguments: Str, orders: [Str]) -> Text {
+  run = run_command(arguments, input: orders.join("\n"))
+  expect run.exit_code == 0 and run.stderr == ""
+  run.stdout
+}
+
+// The first sentence of the reply to each save.
+fn saves(arguments: Str, orders: [Str]) -> List<Text> {
+  output = sitting(arguments, orders)
+  replies = output.lines().filter(line => line.starts_with("Day ") or line.starts_with("Not saved"))
+  replies.map(line => line.replace(" Start with --resume to take it up again.", ""))
+}
+
 test "each line is answered as it arrives" with scenarios {
   with_program(() => {
     program = start_command("--seed 1")
@@ -29,9 +43,18 @@ test "a seed has to be a number" with scenarios {
   with_program(() => { expect run_command("--seed spring").exit_code == 2 })
 }
 
+test "a resumed year can't be given a seed" with scenarios {
+  arguments = each("--resume --seed 7", "--seed 7 --resume")
+  with_program(() => {
+    _ = sitting("--seed 7", ["save"])
+    run = run_command(arguments)
+    expect run.exit_code == 2 and run.stdout == ""
+  })
+}
+
 test "save is free, and replaces an earlier save" with scenarios {
   with_program(() => {
-    expect run_command("--seed 7", input: "next\nnext\nsave\n").stdout.ends_with("""
+    expect sitting("--seed 7", ["next", "next", "save"]).ends_with("""
       [Day 3: 3 hours left]
       Day 3 is saved. Start with --resume to take it up again.
 
@@ -39,15 +62,53 @@ test "save is free, and replaces an earlier save" with scenarios {
 
       """)
     earlier = read_file_bytes("school.save")
-    _ = run_command("--seed 7", input: each("save anyway\n", "next\nnext\nnext\nsave\n"))
+    _ = sitting("--seed 7", [each("save anyway", "next\nnext\nnext\nsave")])
     expect read_file_bytes("school.save") is some(later) and later != earlier
   })
 }
 
-test "nothing else saves, however the game ends" with scenarios {
-  input = each("next\nquit\n", "next\n", "next\n".repeat(20))
+test "a new game's save leaves a later day of the same year alone" with scenarios {
   with_program(() => {
-    expect run_command("--seed 7", input: input).exit_code == 0
+    _ = sitting("--seed 7", ["next\n".repeat(19), "save"])
+    saved = read_file_bytes("school.save")
+    expect sitting("--seed 7", ["save"]).ends_with("""
+      [Day 1: 3 hours left]
+      Not saved: school.save holds day 20 of seed 7.
+      Type 'save anyway' to replace it.
+
+      [Day 1: 3 hours left]
+
+      """)
+    expect read_file_bytes("school.save") == saved
+  })
+}
+
+test "a saved year outlasts other games' saves, until one is made anyway" with scenarios {
+  with_program(() => {
+    write_file("school.save", "Eggs, flour, chalk.\n")
+    expect saves("--seed 7", [
+      "teach wrens count", "save", "next", "next", "save", "quiz plovers times", "save",
+    ]) == ["Day 1 is saved.", "Day 3 is saved.", "Day 3 is saved."]
+
+    refusal = "Not saved: school.save holds day 3 of seed 7."
+    expect saves("--seed 7", ["teach ada count", "save", "next", "sa", "save anyway please"])
+      == [refusal, refusal]
+    expect sitting("--resume", ["log ada"])
+      .ends_with("  Day 2   count      alone: right\n\n[Day 3: 2 hours left]\n")
+
+    expect saves("--seed 8", [
+      "save", "next", "next", "next", "save", "SA any", "teach wrens count", "save",
+    ]) == [refusal, refusal, "Day 4 is saved.", "Day 4 is saved."]
+    expect sitting("--resume", ["log ada"])
+      .ends_with("  Day 4   count      lesson: followed\n\n[Day 4: 2 hours left]\n")
+    expect saves("--resume", ["save anyway"]) == ["Day 4 is saved."]
+  })
+}
+
+test "nothing else saves, however the game ends" with scenarios {
+  orders = each("next\nquit\n", "next\n", "next\n".repeat(20))
+  with_program(() => {
+    _ = sitting("--seed 7", [orders])
     expect read_file_bytes("school.save") is none
   })
 }
@@ -55,8 +116,7 @@ test "nothing else saves, however the game ends" with scenarios {
 test "play goes on when a folder is in the way of the save" with scenarios {
   with_program(() => {
     write_file("school.save/keep.txt", "A folder is in the way.\n")
-    run = run_command("--seed 3", input: "save now\nsave\nteach wrens count\n")
-    expect run.exit_code == 0 and run.stdout.ends_with("""
+    expect sitting("--seed 3", ["save now", "save", "teach wrens count"]).ends_with("""
       [Day 1: 3 hours left]
       Write it like this: save [anyway]
 
@@ -84,7 +144,7 @@ test "a file that's missing, cut short or not a saved year is refused by name" w
       and missing.stdout == ""
       and missing.stderr == "school: \"school.save\": no such file or folder\n"
 
-    _ = run_command("--seed 7", input: "save\n")
+    _ = sitting("--seed 7", ["save"])
     whole = read_file_bytes("school.save") else panic("it was just saved")
 
     // Four zeros are nothing, with the right checksum.
@@ -106,33 +166,24 @@ test "a file that's missing, cut short or not a saved year is refused by name" w
   })
 }
 
-test "a resumed year can't be given a seed" with scenarios {
-  arguments = each("--resume --seed 7", "--seed 7 --resume")
-  with_program(() => {
-    _ = run_command("--seed 7", input: "save\n")
-    run = run_command(arguments)
-    expect run.exit_code == 2 and run.stdout == ""
-  })
-}
-
 test "resuming leaves the file alone, so one save can be resumed many times" with scenarios {
   with_program(() => {
-    begun = run_command("", input: "next\nsave\n")
+    begun = sitting("", ["next", "save"])
     saved = read_file_bytes("school.save")
-    rest = "next\n".repeat(19)
-    resumed = run_command("--resume", input: rest)
-    expect resumed.exit_code == 0 and resumed.stdout.contains("== The spring examination")
-    expect resumed.stdout.lines()[..3]
-      == [begun.stdout.lines()[0], "", "You unlock the door, and take up the year again."]
+    rest = ["next"; 19]
+    resumed = sitting("--resume", rest)
+    expect resumed.contains("== The spring examination")
+    expect resumed.lines()[..3]
+      == [begun.lines()[0], "", "You unlock the door, and take up the year again."]
     expect read_file_bytes("school.save") == saved
-    expect run_command("--resume", input: rest) == resumed
+    expect sitting("--resume", rest) == resumed
   })
 }
 
 test "two games in one folder can save, or save and resume, at the same time" with scenarios {
   (other, input) = each(("--seed 3", "save anyway\n"), ("--resume", "log\n"))
   with_program(() => {
-    _ = run_command("--seed 1", input: "save\n")
+    _ = sitting("--seed 1", ["save"])
     check_concurrent(
       "--seed 2",
       other,
@@ -148,7 +199,7 @@ test "of two games that save at the same time, the later one sees the other's ye
   (other, input) =
     each(("--seed 2", "save\n"), ("--seed 2", "save anyway\n"), ("--seed 1", "next\nnext\nsave\n"))
   with_program(() => {
-    if has_save { _ = run_command("--seed 1", input: "save\n") }
+    if has_save { _ = sitting("--seed 1", ["save"]) }
     check_concurrent(
       "--seed 1",
       other,
@@ -156,57 +207,6 @@ test "of two games that save at the same time, the later one sees the other's ye
       first_input: "next\nsave\n",
       second_input: input,
     )
-  })
-}
-
-fn sitting(arguments: Str, orders: [Str]) -> Text {
-  run = run_command(arguments, input: orders.join("\n"))
-  expect run.exit_code == 0 and run.stderr == ""
-  run.stdout
-}
-
-test "a new game's save leaves a later day of the same year alone" with scenarios {
-  with_program(() => {
-    _ = sitting("--seed 7", ["next\n".repeat(19), "save"])
-    saved = read_file_bytes("school.save")
-    expect sitting("--seed 7", ["save"]).ends_with("""
-      [Day 1: 3 hours left]
-      Not saved: school.save holds day 20 of seed 7.
-      Type 'save anyway' to replace it.
-
-      [Day 1: 3 hours left]
-
-      """)
-    expect read_file_bytes("school.save") == saved
-  })
-}
-
-// The first sentence of the reply to each save.
-fn saves(arguments: Str, orders: [Str]) -> List<Text> {
-  output = sitting(arguments, orders)
-  replies = output.lines().filter(line => line.starts_with("Day ") or line.starts_with("Not saved"))
-  replies.map(line => line.replace(" Start with --resume to take it up again.", ""))
-}
-
-test "a saved year outlasts other games' saves, until one is made anyway" with scenarios {
-  with_program(() => {
-    write_file("school.save", "Eggs, flour, chalk.\n")
-    expect saves("--seed 7", [
-      "teach wrens count", "save", "next", "next", "save", "quiz plovers times", "save",
-    ]) == ["Day 1 is saved.", "Day 3 is saved.", "Day 3 is saved."]
-
-    refusal = "Not saved: school.save holds day 3 of seed 7."
-    expect saves("--seed 7", ["teach ada count", "save", "next", "sa", "save anyway please"])
-      == [refusal, refusal]
-    expect sitting("--resume", ["log ada"])
-      .ends_with("  Day 2   count      alone: right\n\n[Day 3: 2 hours left]\n")
-
-    expect saves("--seed 8", [
-      "save", "next", "next", "next", "save", "SA any", "teach wrens count", "save",
-    ]) == [refusal, refusal, "Day 4 is saved.", "Day 4 is saved."]
-    expect sitting("--resume", ["log ada"])
-      .ends_with("  Day 4   count      lesson: followed\n\n[Day 4: 2 hours left]\n")
-    expect saves("--resume", ["save anyway"]) == ["Day 4 is saved."]
   })
 }
 
