@@ -149,23 +149,44 @@ test "a slate is drawn under its owner's name" {
 
 // The claims about foundations read the same table as the code, so they wouldn't notice a lost one.
 test "the notebook says what each skill rests on" {
-  expect contents()[1..11] == [
-    "  count      counting          rests on nothing",
-    "  add        adding            rests on count",
-    "  subtract   taking away       rests on count",
-    "  place      place value       rests on count",
-    "  carry      carrying          rests on add and place",
-    "  borrow     borrowing         rests on subtract and place",
-    "  times      times tables      rests on add",
-    "  multiply   multiplying       rests on times and carry",
-    "  divide     short division    rests on times and borrow",
-    "  fractions  adding fractions  rests on multiply and divide",
-  ]
+  expect contents().join("\n") == """
+    The last teacher's notebook lists ten skills:
+      count      counting          rests on nothing
+      add        adding            rests on count
+      subtract   taking away       rests on count
+      place      place value       rests on count
+      carry      carrying          rests on add and place
+      borrow     borrowing         rests on subtract and place
+      times      times tables      rests on add
+      multiply   multiplying       rests on times and carry
+      divide     short division    rests on times and borrow
+      fractions  adding fractions  rests on multiply and divide
+    Each has a page of the mistakes she met: try 'book borrow'. On the flyleaf:
+      A child who stays shaky, whatever you do, is missing something underneath.
+      Practice only drives a mistake in. Find it on the slate and correct it.
+      Children who doodle are sure of themselves. That isn't the same as right.
+      A tutor can take them only as far as the tutor has got. Quiz first.
+      Five of them would nod at you if you taught in Greek.
+    """
 }
 
 test "the notebook describes every mistake" {
   flaw = each(skills.Flaw.all)
   expect page(flaw.skill).any(line => line.contains(flaw.word()) and line.contains(flaw.habit))
+}
+
+test "a page of the notebook points underneath only if the skill has foundations" {
+  expect page(:count).join("\n") == """
+    On counting, which rests on nothing:
+      circling  goes round the same ten again: 38, 39, 30
+      twins     leaves out the twin numbers 11, 22, 33
+    """
+  expect page(:fractions).join("\n") == """
+    On adding fractions, which rests on multiply and divide:
+      straight-across  adds the tops, and adds the bottoms
+      same-tops        finds a common bottom, but leaves the tops alone
+    In the margin: "If none of these fits the slate, look underneath."
+    """
 }
 
 test "the almanac says whom each season takes" {
@@ -180,6 +201,18 @@ test "the almanac says whom each season takes" {
     "  Cora, Elsie, Hugh, Jonah, Milo and Otto",
     "Days 17 to 18: the lambing, at Brandt's and Aldous's",
     "  Kit and Lena",
+  ]
+  expect almanac(School(11)) == [
+    "Days 2 to 3: the barley harvest, at Brandt's and Aldous's",
+    "  Finn, Greta, Kit and Lena",
+    "Days 4 to 6: the apple picking, at Crewe's",
+    "  Cora, Hugh and Milo",
+    "Days 6 to 8: the potato lifting, at Dunn's, Eskell's and Brandt's",
+    "  Elsie, Greta, Ivy, Jonah, Lena, Nell and Otto",
+    "Day 13: the deep snow, at Aldous's and Crewe's",
+    "  Ada, Cora, Finn, Hugh, Kit and Milo",
+    "Days 17 to 18: the lambing, at Dunn's and Eskell's",
+    "  Ivy, Jonah, Nell and Otto",
   ]
 }
 

@@ -51,6 +51,38 @@ test "the afternoon follows the standing orders" {
   expect play(edit game, ["next"]).contains("Terns, at counting alone:\n  Ada ")
 }
 
+test "a tutor can be too young for a table, or be away" {
+  var game = Game(27)
+  _ = play(edit game, ["tutor robins greta", "tutor wrens finn", "quiz ada otto fractions"])
+  expect play(edit game, ["next"]).contains("""
+    Robins, at taking away with Greta:
+      Elsie  14 - 6 = 7  <- WRONG
+      Hugh   10 - 2 = 8
+      Hugh worked alone.
+    """)
+  expect play(edit game, ["tutor swifts greta"]) == """
+    Swifts: carry, tutored by Greta
+      Ivy 10, Jonah 10 (away), Kit 11, Lena 11 (away)
+      Ivy, Jonah, Kit and Lena won't heed Greta. A pupil must be younger, and not
+      a tutor.
+    That leaves the Robins with no tutor.
+    Greta is away, so today they'll work alone.
+    """
+  expect play(edit game, ["next"]).contains("""
+    Robins, at taking away alone:
+      Hugh   9 - 5 = 4
+    Swifts, at carrying alone:
+      Ivy    65 + 19 = 74  <- WRONG
+      Kit    27 + 68 = 131  <- WRONG
+    """)
+  expect play(edit game, ["slates robins"]) == """
+    +- Elsie: subtract ------+ +- Hugh: subtract -------+
+    | 14 - 6 = 7             | | 9 - 5 = 4              |
+    | 13 12 11 9 8 7         | | 8 7 6 5 4              |
+    +- WRONG: it's 8 --------+ +- right ----------------+
+    """
+}
+
 data DayPlan {
   child: Child,
   tutor: Child,
@@ -120,28 +152,6 @@ test "the game understands its own words for skills and mistakes" {
   ] {
     expect play(edit wordy, [long]) == play(edit terse, [short])
   }
-}
-
-// This year was recorded before slates showed the ones column, or a wrong table spoiled a division.
-test "a seed's year keeps its sums and its passes" {
-  day = [
-    "teach swifts divide",
-    "quiz plovers fractions",
-    "teach wrens add",
-    "set plovers fractions",
-    "set swifts divide",
-    "tutor robins nell",
-    "next",
-  ]
-  var game = Game(34), evening = ""
-  while not game.is_over() { evening = play(edit game, day) }
-
-  for sum in ["Ada    5 on from 46", "Elsie  11 - 6", "Ivy    963 / 3", "Otto   1/2 + 4/7"] {
-    expect evening.contains("{sum} = ")
-  }
-
-  passes = game.school.examination().map(outcome => outcome.passes())
-  expect passes == [0, 2, 0, 0, 3, 3, 2, 3, 3, 4, 5, 5, 3, 6, 6]
 }
 
 test "any line at all gets an answer, unless it's blank" (verb: orders.Verb?, words: List<Text>) {

@@ -20,6 +20,28 @@ fn saves(arguments: Str, orders: [Str]) -> List<Text> {
   replies.map(line => line.replace(" Start with --resume to take it up again.", ""))
 }
 
+test "a new year opens with a welcome" with scenarios {
+  with_program(() => {
+    expect sitting("--seed 11", []).starts_with("""
+      THE ONE ROOM SCHOOL (seed 11)
+
+      You are the new teacher: fifteen children, one pair of hands, and 20 school
+      days until the inspector examines them in arithmetic. He expects three skills
+      of a six-year-old, and one more for each year after that.
+
+      Each morning you have three hours to teach, quiz or correct a few of them.
+      Each afternoon the groups do the exercises you've set. That's slow work alone,
+      and much quicker with an older child for a tutor. But a tutor hands on what
+      they believe, right or wrong, and you don't yet know what anyone believes.
+
+      Try 'quiz plovers subtract', 'teach wrens count' or 'tutor robins nell', and
+      'next' to end the day. 'book' lists the skills, and 'help' all of the orders.
+
+      Wrens: count, no tutor
+      """)
+  })
+}
+
 test "each line is answered as it arrives" with scenarios {
   with_program(() => {
     program = start_command("--seed 1")
@@ -40,7 +62,10 @@ test "control characters and broken text aren't echoed" with scenarios {
 }
 
 test "a seed has to be a number" with scenarios {
-  with_program(() => { expect run_command("--seed spring").exit_code == 2 })
+  with_program(() => {
+    run = run_command("--seed spring", input: "next\n")
+    expect run.exit_code == 2 and run.stdout == "" and run.stderr.contains("--seed")
+  })
 }
 
 test "a resumed year can't be given a seed" with scenarios {
@@ -163,6 +188,29 @@ test "a file that's missing, cut short or not a saved year is refused by name" w
 
       expect read_file_bytes("school.save") == file
     }
+  })
+}
+
+test "a year that's saved with no hours left is resumed with none" with scenarios {
+  with_program(() => {
+    orders = ["teach wrens count", "quiz plovers carry", "teach robins subtract", "save", "quit"]
+    expect sitting("--seed -4", orders).ends_with("""
+      [Day 1: no hours left. Arrange the afternoon, then 'next'.]
+      Day 1 is saved. Start with --resume to take it up again.
+
+      [Day 1: no hours left. Arrange the afternoon, then 'next'.]
+      You bank the stove, and lock the door behind you.
+
+      """)
+
+    refused = run_command("--resume --seed -4", input: "save anyway\n")
+    expect refused.exit_code == 2 and refused.stdout == "" and refused.stderr.contains("--seed")
+
+    resumed = sitting("--resume", ["teach ada count", "tutor wrens otto", "next"])
+    expect resumed.starts_with("THE ONE ROOM SCHOOL (seed -4)\n")
+    expect resumed.contains("The morning is gone. That will have to wait for another day.")
+    expect resumed.contains("Wrens, at counting with Otto:\n  Ada    4 on from 17 = 21\n")
+    expect resumed.ends_with("[Day 2: 3 hours left]\n")
   })
 }
 

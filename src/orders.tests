@@ -18,6 +18,7 @@ test "orders in full" {
 
 test "short words, capitals, commas and repeats" {
   expect typed("QUIZ o,Ada, p  bor") == :quiz([:ada, :milo, :nell, :otto], :borrow)
+  expect typed("TE w, e add") == :teach([:ada, :ben, :cora, :davy, :elsie], :add)
   expect typed("n") == :next
   expect typed("SA") == :save
   expect typed("SA, a") == :save_anyway
@@ -143,12 +144,22 @@ test "the titles take no initial from a skill's name" {
   expect typed("set quails a") == :set(:quails, :add)
 }
 
-test "a line that isn't understood says why" {
-  expect complaint("q") == "'q' could be quiz or quit."
-  expect complaint("cane otto") == "There's no order called 'cane'. Try 'help'."
-  expect complaint("teach zed add") == "There's no child or group called 'zed'. Try 'room'."
-  expect complaint("teach ada latin") == "There's no skill called 'latin'. Try 'book'."
-  expect complaint("teach ada") == "Write it like this: teach WHO SKILL"
+// A line that isn't understood says why.
+test complaint {
+  "q"                   => "'q' could be quiz or quit."
+  "s"                   => "'s' could be set or slates or save."
+  "teach ada c"         => "'c' could be count or carry."
+  "correct ada t"       => "'t' could be twins or ten-fingers or teen-flip or tail-off."
+  "cane otto"           => "There's no order called 'cane'. Try 'help'."
+  "correct ada sloth"   => "There's no mistake called 'sloth'. Try 'book SKILL'."
+  "set zed add"         => "There's no group called 'zed'. Try 'room'."
+  "tutor wrens robins"  => "There's no child called 'robins'. Try 'room'."
+  "teach ada taking aw" => "There's no child or group called 'taking'. Try 'room'."
+  "teach zed add"       => "There's no child or group called 'zed'. Try 'room'."
+  "teach ada latin"     => "There's no skill called 'latin'. Try 'book'."
+  "teach ada"           => "Write it like this: teach WHO SKILL"
+  "room now"            => "Write it like this: room"
+  "next week"           => "Write it like this: next"
 }
 
 test "only 'anyway' can follow 'save'" {
