@@ -1,6 +1,5 @@
 // Turns each line that the player types into the lines to print.
 import bytes { Bytes }
-import file_changes { Snapshot }
 import ./almanac { Day, last_day }
 import ./desk
 import ./log_pages
@@ -8,7 +7,8 @@ import ./logbook { Entry, Event, Hour, Logbook, Sum }
 import ./orders { Misread, Order, parse }
 import ./prose { names, paragraph }
 import ./roster { Child }
-import ./save_file { NotASavedYear }
+import ./save_file
+import ./saving { SaveResult }
 import ./scenes
 import ./school { Refusal, School, bench_seats }
 import ./seating { Group, Seating }
@@ -16,7 +16,7 @@ import ./skills { Flaw, Skill }
 import ./spring
 
 pub type Game {
-  seed: Int,
+  pub readonly seed: Int,
   pub readonly school: School,
   seating: Seating = Seating(),
   logbook: Logbook = Logbook(),
@@ -31,14 +31,6 @@ pub type Game {
 pub Game is Bytes { is_saved = true }
 
 pub fn Game.new(seed: Int) -> Game { Game { seed, school: School(seed) } }
-
-// The year goes on with the hours that it had left. A fresh three would let a player teach all day,
-// by saving and resuming.
-pub fn Game.resume() -> Game {
-  claim never uses files except [files.read]
-
-  bytes.try_decode<Game>(save_file.read()) else fail NotASavedYear {}
-}
 
 pub fn Game.is_over(self) -> Bool { @has_quit or @school.is_over }
 
@@ -169,46 +161,14 @@ fn Game.end_day(edit self) -> List<Text> {
   evening + [""] + scenes.morning(@school)
 }
 
-// The year that --resume would take up from what was seen.
-fn year_in(seen: Snapshot?) -> Game? {
-  bytes.try_decode<Game>(try save_file.without_checksum(try seen?.bytes))
-}
-
-fn Game.try_to_save(self, anyway: Bool) -> List<Text> {
-  // Only 'save anyway' writes without looking, or over a year of another seed or a later day.
-  claim before save_file.write(_, replaced) {
-    anyway or (last save_file.look returned found and found == replaced)
-  }
-
-  claim before save_file.write(_, replaced) {
-    if not anyway and year_in(replaced) is some(lost) {
-      lost.seed == @seed and lost.school.day <= @school.day
-    }
-  }
-
-  seen = save_file.look() catch e {
-    if anyway { none } else { fail e }
-  }
-
-  if not anyway
-      and year_in(seen) is some(kept)
-      and (kept.seed != @seed or kept.school.day > @school.day) {
-    return [
-      "Not saved: school.save holds day {kept.school.day} of seed {kept.seed}.",
+fn after_saving(outcome: SaveResult) -> List<Text> {
+  match outcome {
+    :saved(day) => ["Day {day} is saved. Start with --resume to take it up again."]
+    :refused(seed, day) => [
+      "Not saved: school.save holds day {day} of seed {seed}.",
       "Type 'save anyway' to replace it.",
     ]
-  }
-
-  save_file.write(bytes.encode(self), seen)
-  ["Day {@school.day} is saved. Start with --resume to take it up again."]
-}
-
-fn Game.save(self, anyway: Bool) -> List<Text> {
-  loop {
-    return @try_to_save(anyway) catch e {
-      if e.reason is :changed { continue }  // Another game has just saved, so look again.
-      ["The year couldn't be saved."]
-    }
+    :failed => ["The year couldn't be saved."]
   }
 }
 
@@ -222,8 +182,11 @@ fn Game.obey(edit self, order: Order) -> List<Text> {
   // The same goes for saving, whether or not the file is written. No other order saves.
   claim if order is :save | :save_anyway { succeeds and identical(self, old self) }
   claim if order is not :save | :save_anyway { save_file.write never called }
-  claim before Game.try_to_save(_, anyway) { anyway == (order is :save_anyway) }
-  claim never uses files except [Game.try_to_save]
+  claim never uses files except [saving.try_to_save, saving.try_to_save_anyway]
+
+  // A plain 'save' is always guarded, and 'save anyway' never is.
+  claim before saving.try_to_save(_) { order is :save }
+  claim before saving.try_to_save_anyway(_) { order is :save_anyway }
 
   match order {
     :teach(called, skill) => @teach(called, skill)
@@ -252,8 +215,8 @@ fn Game.obey(edit self, order: Order) -> List<Text> {
     :almanac => desk.almanac(@school)
     :help => desk.help()
     :next => @end_day()
-    :save => @save(anyway: false)
-    :save_anyway => @save(anyway: true)
+    :save => after_saving(saving.save(self))
+    :save_anyway => after_saving(saving.save_anyway(self))
     :quit => {
       @has_quit = true
       ["You bank the stove, and lock the door behind you."]

@@ -165,7 +165,7 @@ test "saving and resuming gives back no hour that was spent" {
   for hours in ["3 hours", "2 hours", "1 hour"] {
     expect game.prompt() == "[Day 1: {hours} left]"
     _ = play(edit game, ["teach ada count", "save"])
-    game = Game.resume()
+    game = saving.resume()
   }
 
   expect play(edit game, ["teach ada count"]).starts_with("The morning is gone.")
@@ -183,7 +183,7 @@ test "only 'save anyway' replaces a year of another seed or a later day" (moves:
       :teach => _ = play(edit game, ["teach ada ben count"])
       :begin(is_same_seed) => game = Game(if is_same_seed { 7 } else { -7 })
       :resume => if kept is some(year) {
-        game = Game.resume()
+        game = saving.resume()
         expect (game.seed, game.school.day) == year
       }
       :damage => {
@@ -200,7 +200,7 @@ test "only 'save anyway' replaces a year of another seed or a later day" (moves:
       :save | :save_anyway => {
         expect play(edit game, [if move is :save { "save" } else { "save anyway" }])
           == "Day {game.school.day} is saved. Start with --resume to take it up again."
-        expect save_file.read() == bytes.encode(game)
+        expect save_file.without_checksum(save_file.read()) == bytes.encode(game)
         kept = (game.seed, game.school.day)
       }
     }
@@ -213,7 +213,7 @@ test "no fault of the disk lets 'save' replace another year" {
   Fs.failing_calls = [each(0..12)]
   expect not play(edit second, ["save"]).contains("is saved")
   Fs.failing_calls = []
-  expect Game.resume().seed == 7
+  expect saving.resume().seed == 7
 }
 
 test "'save anyway' goes ahead when the disk won't show what it's replacing" {
@@ -221,18 +221,18 @@ test "'save anyway' goes ahead when the disk won't show what it's replacing" {
   _ = play(edit first, ["save"])
   Fs.failing_calls = [0]
   expect play(edit second, ["save anyway"]).starts_with("Day 1 is saved.")
-  expect Game.resume().seed == 8
+  expect saving.resume().seed == 8
 }
 
 test "'save' replaces a file that isn't a year, or that the player may not read" {
   if each(true, false) {
-    save_file.write("Eggs, flour, chalk.", none)
+    save_file.write("Eggs, flour, chalk.", :no_file)
   } else {
-    save_file.write(bytes.encode(Game(7)), none)
+    save_file.write(bytes.encode(Game(7)), :no_file)
     file_details.chmod("school.save", 0o200)
   }
 
-  expect Game.resume() fails
+  expect saving.resume() fails
   var game = Game(8)
   expect play(edit game, ["save"]).starts_with("Day 1 is saved.")
 }
@@ -244,7 +244,7 @@ test "a save from an older build resumes, and is guarded" {
   Fs.files["school.save"] = copy older_save
   var game = Game(each(7, 8))
   expect play(edit game, ["save"]).starts_with("Not saved: school.save holds day 3 of seed 7.")
-  expect Game.resume().prompt() == "[Day 3: 2 hours left]"
+  expect saving.resume().prompt() == "[Day 3: 2 hours left]"
 }
 
 fn DayPlan.orders(self) -> List<Text> {
@@ -270,7 +270,7 @@ test "a year that's resumed every day goes just like one that's never saved" (
     for at, line in lines {
       if at == Int(stop) % lines.size {
         _ = play(edit resumed, ["save"])
-        resumed = Game.resume()
+        resumed = saving.resume()
         expect resumed.opening("") == unbroken.opening("")
         for look in ["slates", "register", "log wrens robins swifts plovers quails terns"] {
           expect play(edit resumed, [look]) == play(edit unbroken, [look])

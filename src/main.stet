@@ -5,6 +5,7 @@ import cli
 import io
 import printf
 import ./game { Game, welcome, welcome_back }
+import ./saving
 
 // The One Room School: teach fifteen children with one pair of hands.
 data Options {
@@ -31,7 +32,7 @@ fn play(take game: Game, greeting: Str) {
 
 fn start(options: Options) {
   if options.resume {
-    play(Game.resume(), welcome_back)
+    play(saving.resume(), welcome_back)
   } else {
     play(Game(options.seed else Random.below(1_000_000)), welcome)
   }
