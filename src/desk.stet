@@ -67,6 +67,20 @@ pub fn describe_group(
   lines + warning
 }
 
+// What follows from putting a tutor in charge of `group`, who until now had `former`.
+pub fn appointment_notes(tutor: Child, former: Group?, group: Group, school: School) -> List<Text> {
+  var lines = List<Text>()
+  if former is some(left) and left != group {
+    lines.push("That leaves the {left.title} with no tutor.")
+  }
+
+  if school.is_away(tutor) {
+    lines.push("{tutor.first_name} is away, so today they'll work alone.")
+  }
+
+  lines
+}
+
 pub fn room(school: School, seating: Seating, logbook: Logbook) -> List<Text> {
   Group.all.flat_map(group => describe_group(group, school, seating, logbook))
 }

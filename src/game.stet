@@ -1,16 +1,16 @@
 // Turns each line that the player types into the lines to print.
 import bytes { Bytes }
-import ./almanac { Day, last_day }
+import ./almanac { Day }
 import ./desk
 import ./log_pages
 import ./logbook { Entry, Event, Hour, Logbook, Sum }
+import ./messages
 import ./orders { Misread, Order, parse }
-import ./prose { names, paragraph }
 import ./roster { Child }
 import ./save_file
-import ./saving { SaveResult }
+import ./saving
 import ./scenes
-import ./school { Refusal, School, bench_seats }
+import ./school { School }
 import ./seating { Group, Seating }
 import ./skills { Flaw, Skill }
 import ./spring
@@ -34,43 +34,12 @@ pub fn Game.new(seed: Int) -> Game { Game { seed, school: School(seed) } }
 
 pub fn Game.is_over(self) -> Bool { @has_quit or @school.is_over }
 
-pub const welcome = """
-  You are the new teacher: fifteen children, one pair of hands, and {last_day} school
-  days until the inspector examines them in arithmetic. He expects three skills
-  of a six-year-old, and one more for each year after that.
-
-  Each morning you have three hours to teach, quiz or correct a few of them.
-  Each afternoon the groups do the exercises you've set. That's slow work alone,
-  and much quicker with an older child for a tutor. But a tutor hands on what
-  they believe, right or wrong, and you don't yet know what anyone believes.
-
-  Try 'quiz plovers subtract', 'teach wrens count' or 'tutor robins nell', and
-  'next' to end the day. 'book' lists the skills, and 'help' all of the orders.
-  """
-
-pub const welcome_back = "You unlock the door, and take up the year again."
-
 pub fn Game.opening(self, greeting: Str) -> List<Text> {
-  var lines: List<Text> = ["THE ONE ROOM SCHOOL (seed {@seed})", ""]
-  for line in greeting.lines() { lines.push(line) }
-  lines + [""] + desk.room(@school, @seating, @logbook) + [""] + scenes.morning(@school)
+  room = desk.room(@school, @seating, @logbook)
+  messages.title(@seed, greeting) + [""] + room + [""] + scenes.morning(@school)
 }
 
-pub fn Game.prompt(self) -> Text {
-  if @school.hours_left == 0 {
-    return "[Day {@school.day}: no hours left. Arrange the afternoon, then 'next'.]"
-  }
-
-  "[Day {@school.day}: {@school.hours_left.with_noun("hour")} left]"
-}
-
-fn explain(refusal: Refusal) -> Text {
-  match refusal {
-    :no_hours_left => "The morning is gone. That will have to wait for another day."
-    :nobody_here => "There's nobody here to call up. Try 'room'."
-    :bench_is_full(called) => "The bench seats {bench_seats}, and you've called {called}."
-  }
-}
+pub fn Game.prompt(self) -> Text { messages.prompt(@school) }
 
 fn Game.note(edit self, child: Child, skill: Skill, take event: Event) {
   proved require Entry { day: @school.day, skill, event }.could_be_seen(child, @school.almanac)
@@ -78,17 +47,15 @@ fn Game.note(edit self, child: Child, skill: Skill, take event: Event) {
   @logbook.enter(child, Entry { day: @school.day, skill, event })
 }
 
-// Logs those who were called while away, and names them.
-fn Game.note_missing(edit self, called: [Child], skill: Skill, hour: Hour) -> List<Text> {
-  away = called.filter(child => @school.is_away(child))
-  for child in away { @note(child, skill, :missed(hour)) }
-  if away.is_empty() { [] } else { paragraph("{names(away)} missed it, being away.", "  ") }
+fn Game.note_missing(edit self, called: [Child], skill: Skill, hour: Hour) {
+  for child in @school.away_among(called) { @note(child, skill, :missed(hour)) }
 }
 
 fn Game.teach(edit self, called: [Child], skill: Skill) -> List<Text> {
   reactions = @school.teach(called, skill)
   for (child, reaction) in reactions { @note(child, skill, :lesson(reaction)) }
-  scenes.lesson(skill, reactions) + @note_missing(called, skill, :lesson)
+  @note_missing(called, skill, :lesson)
+  scenes.lesson(skill, reactions) + scenes.missed(called, @school)
 }
 
 fn Game.quiz(edit self, called: [Child], skill: Skill) -> List<Text> {
@@ -99,7 +66,8 @@ fn Game.quiz(edit self, called: [Child], skill: Skill) -> List<Text> {
     @note(child, skill, :quiz(script.mark, script.slates.last_where(slate => slate.is_wrong())))
   }
 
-  scenes.quiz(skill, scripts) + @note_missing(called, skill, :quiz)
+  @note_missing(called, skill, :quiz)
+  scenes.quiz(skill, scripts) + scenes.missed(called, @school)
 }
 
 fn Game.correct(edit self, called: [Child], flaw: Flaw) -> List<Text> {
@@ -108,7 +76,8 @@ fn Game.correct(edit self, called: [Child], flaw: Flaw) -> List<Text> {
     @note(child, flaw.skill, if was_held { :cured(flaw) } else { :not_theirs(flaw) })
   }
 
-  scenes.correction(flaw, outcomes) + @note_missing(called, flaw.skill, :correction)
+  @note_missing(called, flaw.skill, :correction)
+  scenes.correction(flaw, outcomes) + scenes.missed(called, @school)
 }
 
 fn Game.describe(self, group: Group) -> List<Text> {
@@ -118,16 +87,7 @@ fn Game.describe(self, group: Group) -> List<Text> {
 fn Game.appoint(edit self, group: Group, tutor: Child) -> List<Text> {
   former = @seating.tutored_by(tutor)
   @seating.appoint(group, tutor)
-  var lines = @describe(group)
-  if former is some(left) and left != group {
-    lines.push("That leaves the {left.title} with no tutor.")
-  }
-
-  if @school.is_away(tutor) {
-    lines.push("{tutor.first_name} is away, so today they'll work alone.")
-  }
-
-  lines
+  @describe(group) + desk.appointment_notes(tutor, former, group, @school)
 }
 
 fn Game.last_sum(self, child: Child, tutor: Child?) -> Event {
@@ -159,17 +119,6 @@ fn Game.end_day(edit self) -> List<Text> {
   evening = scenes.afternoon(@school, @seating, present)
   if @school.is_over { return evening + spring.report(@school.examination()) }
   evening + [""] + scenes.morning(@school)
-}
-
-fn after_saving(outcome: SaveResult) -> List<Text> {
-  match outcome {
-    :saved(day) => ["Day {day} is saved. Start with --resume to take it up again."]
-    :refused(seed, day) => [
-      "Not saved: school.save holds day {day} of seed {seed}.",
-      "Type 'save anyway' to replace it.",
-    ]
-    :failed => ["The year couldn't be saved."]
-  }
 }
 
 fn Game.obey(edit self, order: Order) -> List<Text> {
@@ -215,11 +164,11 @@ fn Game.obey(edit self, order: Order) -> List<Text> {
     :almanac => desk.almanac(@school)
     :help => desk.help()
     :next => @end_day()
-    :save => after_saving(saving.save(self))
-    :save_anyway => after_saving(saving.save_anyway(self))
+    :save => messages.after_saving(saving.save(self))
+    :save_anyway => messages.after_saving(saving.save_anyway(self))
     :quit => {
       @has_quit = true
-      ["You bank the stove, and lock the door behind you."]
+      [messages.farewell]
     }
   }
 }
@@ -229,5 +178,5 @@ pub fn Game.respond(edit self, line: Str) -> List<Text> {
 
   typed = parse(line, @seating) catch Misread(misread) { return [misread.message] }
   order = typed else return []
-  @obey(order) catch refusal { [explain(refusal)] }
+  @obey(order) catch refusal { [messages.explain(refusal)] }
 }

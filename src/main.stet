@@ -4,7 +4,8 @@
 import cli
 import io
 import printf
-import ./game { Game, welcome, welcome_back }
+import ./game { Game }
+import ./messages { welcome, welcome_back }
 import ./saving
 
 // The One Room School: teach fifteen children with one pair of hands.

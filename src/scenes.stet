@@ -106,6 +106,12 @@ pub fn quiz(skill: Skill, scripts: [(Child, Script)]) -> List<Text> {
   lines
 }
 
+// Names those who were called to the bench while away.
+pub fn missed(called: [Child], school: School) -> List<Text> {
+  away = school.away_among(called)
+  if away.is_empty() { [] } else { paragraph("{names(away)} missed it, being away.", "  ") }
+}
+
 const doodles: List<Text> = [
   "a horse", "a boat", "a fat pig", "the stove", "a train", "a fox", "you",
 ]

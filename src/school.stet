@@ -92,6 +92,10 @@ pub fn School.record(self, child: Child) -> Record { @register[Int(child)] }
 
 pub fn School.is_away(self, child: Child) -> Bool { @almanac.is_away(child, @day) }
 
+pub fn School.away_among(self, children: [Child]) -> List<Child> {
+  children.filter(child => @is_away(child))
+}
+
 pub fn School.present(self) -> List<Child> {
   claim every child: Child { result.has(child) == not @is_away(child) }
   claim result.all_distinct(child => child)
