@@ -1,9 +1,9 @@
 // Turns each line that the player types into the lines to print.
 import bytes { Bytes }
-import ./almanac { Day }
 import ./desk
+import ./log_entries
 import ./log_pages
-import ./logbook { Entry, Event, Hour, Logbook, Sum }
+import ./logbook { Entry, Logbook }
 import ./messages
 import ./orders { Misread, Order, parse }
 import ./roster { Child }
@@ -41,43 +41,36 @@ pub fn Game.opening(self, greeting: Str) -> List<Text> {
 
 pub fn Game.prompt(self) -> Text { messages.prompt(@school) }
 
-fn Game.note(edit self, child: Child, skill: Skill, take event: Event) {
-  proved require Entry { day: @school.day, skill, event }.could_be_seen(child, @school.almanac)
+fn Game.note(edit self, take entries: List<(Child, Entry)>) {
+  proved require every (child, entry) in entries { entry.could_be_seen(child, @school.almanac) }
 
-  @logbook.enter(child, Entry { day: @school.day, skill, event })
-}
-
-fn Game.note_missing(edit self, called: [Child], skill: Skill, hour: Hour) {
-  for child in @school.away_among(called) { @note(child, skill, :missed(hour)) }
+  for (child, entry) in take entries { @logbook.enter(child, entry) }
 }
 
 fn Game.teach(edit self, called: [Child], skill: Skill) -> List<Text> {
   reactions = @school.teach(called, skill)
-  for (child, reaction) in reactions { @note(child, skill, :lesson(reaction)) }
-  @note_missing(called, skill, :lesson)
-  scenes.lesson(skill, reactions) + scenes.missed(called, @school)
+  away = @school.away_among(called)
+  @note(log_entries.lesson(skill, reactions, @school.day))
+  @note(log_entries.missed(:lesson, skill, away, @school.day))
+  scenes.lesson(skill, reactions) + scenes.missed(away)
 }
 
 fn Game.quiz(edit self, called: [Child], skill: Skill) -> List<Text> {
   claim if fails { identical(self, old self) }
 
   scripts = @school.quiz(called, skill)
-  for (child, script) in scripts {
-    @note(child, skill, :quiz(script.mark, script.slates.last_where(slate => slate.is_wrong())))
-  }
-
-  @note_missing(called, skill, :quiz)
-  scenes.quiz(skill, scripts) + scenes.missed(called, @school)
+  away = @school.away_among(called)
+  @note(log_entries.quiz(skill, scripts, @school.day))
+  @note(log_entries.missed(:quiz, skill, away, @school.day))
+  scenes.quiz(skill, scripts) + scenes.missed(away)
 }
 
 fn Game.correct(edit self, called: [Child], flaw: Flaw) -> List<Text> {
   outcomes = @school.correct(called, flaw)
-  for (child, was_held) in outcomes {
-    @note(child, flaw.skill, if was_held { :cured(flaw) } else { :not_theirs(flaw) })
-  }
-
-  @note_missing(called, flaw.skill, :correction)
-  scenes.correction(flaw, outcomes) + scenes.missed(called, @school)
+  away = @school.away_among(called)
+  @note(log_entries.correction(flaw, outcomes, @school.day))
+  @note(log_entries.missed(:correction, flaw.skill, away, @school.day))
+  scenes.correction(flaw, outcomes) + scenes.missed(away)
 }
 
 fn Game.describe(self, group: Group) -> List<Text> {
@@ -90,31 +83,12 @@ fn Game.appoint(edit self, group: Group, tutor: Child) -> List<Text> {
   @describe(group) + desk.appointment_notes(tutor, former, group, @school)
 }
 
-fn Game.last_sum(self, child: Child, tutor: Child?) -> Event {
-  slate = @school.slate(child) else panic("a child who worked has a slate")
-  :sum(Sum { slate, tutor, has_doodle: @school.doodlers.has(child) })
-}
-
-// `present` is who was there on `day`, which the school has just ended.
-fn Game.home_time_entry(self, child: Child, day: Day, present: [Child]) -> Entry {
-  proved require every other: Child {
-    present.has(other) == not @school.almanac.is_away(other, day)
-  }
-
-  claim result.could_be_seen(child, @school.almanac)
-
-  match @seating.activity(child, present) {
-    :away => Entry { day, skill: @seating.exercise(@seating.group_of(child)), event: :away }
-    :alone(skill) => Entry { day, skill, event: @last_sum(child, none) }
-    :tutored(skill, tutor) => Entry { day, skill, event: @last_sum(child, tutor) }
-    :tutoring(skill) => Entry { day, skill, event: :tutoring(@seating.pupils_of(child, present)) }
-  }
-}
-
 fn Game.end_day(edit self) -> List<Text> {
   (day, present) = (@school.day, @school.present())
   @school.end_day(@seating)
-  for child in Child.all { @logbook.enter(child, @home_time_entry(child, day, present)) }
+  for child in Child.all {
+    @logbook.enter(child, log_entries.afternoon(child, @school, @seating, present, day))
+  }
 
   evening = scenes.afternoon(@school, @seating, present)
   if @school.is_over { return evening + spring.report(@school.examination()) }

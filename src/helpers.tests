@@ -1,9 +1,9 @@
 // Helpers for the tests of any module.
 import random { Rng }
 import ./game { Game }
-import ./roster
-import ./seating
-import ./skills
+import ./roster { Child }
+import ./seating { Group }
+import ./skills { Flaw, Skill }
 
 // Gives each order in turn, and returns the reply to the last.
 pub fn play(edit game: Game, lines: [Str]) -> Text {
@@ -16,11 +16,11 @@ pub fn pick<T: Copy>(items: [T], edit rng: Rng) -> T { items[rng.below(items.siz
 
 // The choices in one day's orders, for a test to generate.
 pub data DayPlan {
-  child: roster.Child,
-  tutor: roster.Child,
-  group: seating.Group,
-  lesson: skills.Skill,
-  quiz: skills.Skill,
-  exercise: skills.Skill,
-  flaw: skills.Flaw,
+  child: Child,
+  tutor: Child,
+  group: Group,
+  lesson: Skill,
+  quiz: Skill,
+  exercise: Skill,
+  flaw: Flaw,
 }

@@ -107,8 +107,7 @@ pub fn quiz(skill: Skill, scripts: [(Child, Script)]) -> List<Text> {
 }
 
 // Names those who were called to the bench while away.
-pub fn missed(called: [Child], school: School) -> List<Text> {
-  away = school.away_among(called)
+pub fn missed(away: [Child]) -> List<Text> {
   if away.is_empty() { [] } else { paragraph("{names(away)} missed it, being away.", "  ") }
 }
 
@@ -121,8 +120,8 @@ fn doodle(child: Child, school: School) -> Text {
   "  (drew {doodles[(3 * Int(child) + school.day) % doodles.size]})"
 }
 
-fn last_sum(child: Child, school: School) -> Text {
-  slate = school.slate(child) else panic("a child who worked has a slate")
+fn sum_line(child: Child, school: School) -> Text {
+  slate = school.slate_of_worker(child)
   note = if slate.working is none {
     "  (can't begin)"
   } else if slate.is_wrong() {
@@ -149,7 +148,7 @@ pub fn afternoon(school: School, seating: Seating, present: [Child]) -> List<Tex
     }
 
     lines.push("{group.title}, at {seating.exercise(group).title} {company}:")
-    for child in workers { lines.push(last_sum(child, school)) }
+    for child in workers { lines.push(sum_line(child, school)) }
     loners = workers.filter(child => seating.activity(child, present) is :alone(_))
     if 0 < loners.size < workers.size { lines += paragraph("{names(loners)} worked alone.", "  ") }
   }

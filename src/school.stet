@@ -257,6 +257,11 @@ pub fn School.quiz(edit self, called: [Child], skill: Skill) -> List<(Child, Scr
 
 pub fn School.slate(self, child: Child) -> Slate? { @slates.get(child) }
 
+// The slate of a child who has done an exercise.
+pub fn School.slate_of_worker(self, child: Child) -> Slate {
+  @slate(child) else panic("a child who worked has a slate")
+}
+
 // A child who is sure of a method finishes early, whether or not it's the right one.
 fn School.would_doodle(self, child: Child, skill: Skill) -> Bool {
   not child.is_quiet and @pupil(child).mind.belief(skill).firmness == mastery
