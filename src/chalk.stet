@@ -123,12 +123,10 @@ fn edge(label: Str) -> Text {
 fn framed(name: Str, slate: Slate, height: Size) -> List<Text> {
   var lines = chalk_lines(slate)
   lines.grow_to(height, "")
-  mark = if slate.working is none {
-    "not tried"
-  } else if slate.is_wrong() {
-    "WRONG: it's {answer_text(slate.problem.true_answer())}"
-  } else {
-    "right"
+  mark = match slate.verdict() {
+    :unanswered => "not tried"
+    :wrong => "WRONG: it's {answer_text(slate.problem.true_answer())}"
+    :right => "right"
   }
 
   [edge(name)] + lines.map(line => "| {line.pad_end(slate_width)} |") + [edge(mark)]

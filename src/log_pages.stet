@@ -19,12 +19,10 @@ table face(reaction: Reaction) -> Str {
 
 fn sum_text(sum: Sum) -> Text {
   company = if sum.tutor is some(tutor) { "with {tutor.first_name}" } else { "alone" }
-  verdict = if sum.slate.working is none {
-    "can't begin"
-  } else if sum.slate.is_wrong() {
-    "WRONG"
-  } else {
-    "right"
+  verdict = match sum.slate.verdict() {
+    :unanswered => "can't begin"
+    :wrong => "WRONG"
+    :right => "right"
   }
 
   "{company}: {verdict}{if sum.has_doodle { ", doodled" } else { "" }}"

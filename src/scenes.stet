@@ -122,12 +122,10 @@ fn doodle(child: Child, school: School) -> Text {
 
 fn sum_line(child: Child, school: School) -> Text {
   slate = school.slate_of_worker(child)
-  note = if slate.working is none {
-    "  (can't begin)"
-  } else if slate.is_wrong() {
-    "  <- WRONG"
-  } else {
-    ""
+  note = match slate.verdict() {
+    :unanswered => "  (can't begin)"
+    :wrong => "  <- WRONG"
+    :right => ""
   }
 
   "  {child.first_name.pad_end(6)} {in_one_line(slate)}{note}{doodle(child, school)}"

@@ -15,8 +15,13 @@ pub fn Slate.is_wrong(self) -> Bool {
   @working is some(written) and written.answer != @problem.true_answer()
 }
 
-// A sum that's left unanswered is neither right nor wrong.
-pub fn Slate.is_right(self) -> Bool { @working is not none and not @is_wrong() }
+pub type Verdict = unanswered | wrong | right
+
+pub fn Slate.verdict(self) -> Verdict {
+  if @working is none { :unanswered } else if @is_wrong() { :wrong } else { :right }
+}
+
+pub fn Slate.is_right(self) -> Bool { @verdict() == :right }
 
 // The slate shows a problem in this skill, worked with this child's own flaws and no others, or
 // left unanswered if the child has no method.

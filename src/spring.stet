@@ -6,7 +6,7 @@ import ./pupil { Mistake }
 import ./roster { Child }
 import ./skills { Flaw }
 
-table verdict(up_to_standard: Int) -> Str {
+table closing_remark(up_to_standard: Int) -> Str {
   0..=2   => "The Board will be asking whether the building might do for storing turnips."
   3..=6   => "Some teaching has evidently taken place. I shall call again in the autumn."
   7..=10  => "A sound country school. The Board hopes that you will stay another year."
@@ -90,6 +90,6 @@ pub fn report(outcomes: [Outcome]) -> List<Text> {
     + section("And so, this summer:", outcomes.map(prospect))
     + section(
       "Up to standard: {up_to_standard} of {outcomes.size}. Skills mastered since autumn: {gained}.",
-      paragraph("The inspector caps his pen. \"{verdict(up_to_standard)}\""),
+      paragraph("The inspector caps his pen. \"{closing_remark(up_to_standard)}\""),
     )
 }
