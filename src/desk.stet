@@ -3,11 +3,11 @@ import ./chalk { draw_slates }
 import ./doubts { doubt_in }
 import ./logbook { Logbook }
 import ./orders { Verb }
-import ./paper { Mark }
 import ./prose { aligned, comma_rows, listed, names, paragraph }
 import ./roster { Child }
 import ./school { School, bench_seats }
 import ./seating { Group, Seating }
+import ./skill_chart { mark_cell }
 import ./skills { Skill }
 import ./slate { Slate }
 
@@ -96,33 +96,15 @@ pub fn slates(children: [Child], school: School) -> List<Text> {
   if written.is_empty() { ["There's nothing on those slates yet."] } else { draw_slates(written) }
 }
 
-// The heading and rows of a chart with a column for each skill.
-pub fn chart_heading() -> Text {
-  " ".repeat(9) + Skill.all.map(skill => " {skill.name[..3]}").join("")
-}
-
-pub fn chart_label(child: Child) -> Text {
-  child.first_name.pad_end(6) + "{child.age} ".pad_start(3)
-}
-
-pub fn chart_row(child: Child, symbols: [Str]) -> Text {
-  chart_label(child) + symbols.map(symbol => "  {symbol} ").join("")
-}
-
-pub fn chart_key() -> Text {
-  Mark.all.map(mark => "{mark.symbol} {mark.meaning}").join("  ")
-}
-
 pub fn register(school: School, seating: Seating) -> List<Text> {
   rows = Child.all.map(child => {
-    symbols = Skill.all.map(skill => school.record(child).mark(skill)?.symbol else ".")
-    chart_row(child, symbols)
+    skill_chart.row(child, skill => mark_cell(school.record(child).mark(skill)))
       + "{child.standard()}".pad_start(7)
       + "  {seating.group_of(child).title}"
   })
 
-  ["{chart_heading()}  needs  group"] + rows + [
-    chart_key(),
+  ["{skill_chart.heading()}  needs  group"] + rows + [
+    skill_chart.key_to_marks(),
     "Each mark is from the child's last quiz, and a dot means there hasn't been one.",
   ]
 }

@@ -1,12 +1,12 @@
 // How the log book reads.
 import ./chalk { draw_slates }
-import ./desk { chart_heading, chart_label }
 import ./doubts { Doubt, doubt_in, open_doubts }
 import ./logbook { Entry, Event, Logbook, Sum }
 import ./prose { hanging, names, paragraph }
 import ./pupil { Reaction }
 import ./roster { Child }
 import ./school { School }
+import ./skill_chart { Cell, mark_cell }
 import ./skills { Skill }
 
 table face(reaction: Reaction) -> Str {
@@ -71,20 +71,19 @@ fn seemed_sure(skill: Skill, page: [Entry]) -> Bool {
   false
 }
 
-// A count and its flag, four columns wide.
-fn tally(skill: Skill, page: [Entry]) -> Text {
+fn tally(skill: Skill, page: [Entry]) -> Cell {
   sittings =
     page.count(entry => entry.skill == skill and entry.event is :lesson(_) | :sum(_) | :tutoring(_))
   count = if sittings == 0 { "." } else { "{sittings}" }
   flag = if doubt_in(skill, page) is not none {
-    "!"
+    '!'
   } else if seemed_sure(skill, page) {
-    "*"
+    '*'
   } else {
-    " "
+    ' '
   }
 
-  count.pad_start(3) + flag
+  Cell { text: count, flag }
 }
 
 fn doubt_lines(child: Child, doubt: Doubt, page: [Entry]) -> List<Text> {
@@ -112,13 +111,12 @@ const key: List<Text> = [
 ]
 
 pub fn chart(logbook: Logbook, school: School) -> List<Text> {
-  var lines: List<Text> = [chart_heading()]
+  var lines: List<Text> = [skill_chart.heading()]
   for child in Child.all {
-    var row = chart_label(child)
-    for skill in Skill.all {
-      is_mastered = school.record(child).mark(skill) == :mastered
-      row.add(if is_mastered { "  # " } else { tally(skill, logbook.page(child)) })
-    }
+    row = skill_chart.row(child, skill => {
+      mark = school.record(child).mark(skill)
+      if mark == :mastered { mark_cell(mark) } else { tally(skill, logbook.page(child)) }
+    })
 
     lines.push(row.trim_end())
   }

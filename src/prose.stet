@@ -12,6 +12,8 @@ pub fn listed(items: [Text]) -> Text {
 
 pub fn names(children: [Child]) -> Text { listed(children.map(child => "{child.first_name}")) }
 
+pub fn banner(title: Str) -> Text { "== {title} ".pad_end(page_width, '=') }
+
 pub fn paragraph(text: Str, indent: Str = "") -> List<Text> {
   rows = wrapping.at_spaces(text, F64(page_width - indent.size), word => F64(word.char_count()))
   rows.map(row => indent + row)

@@ -2,7 +2,7 @@
 import ./almanac { last_day, month }
 import ./chalk { draw_slates, in_one_line }
 import ./paper { Script }
-import ./prose { names, paragraph }
+import ./prose { banner, names, paragraph }
 import ./pupil { Reaction }
 import ./roster { Child }
 import ./school { School }
@@ -36,7 +36,7 @@ expect mornings.size == last_day
 
 pub fn morning(school: School) -> List<Text> {
   var lines: List<Text> = [
-    "== Day {school.day} of {last_day}, {month(school.day)} ".pad_end(78, '='),
+    banner("Day {school.day} of {last_day}, {month(school.day)}"),
     mornings[school.day - 1],
   ]
 

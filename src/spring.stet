@@ -1,9 +1,9 @@
 // The inspector's report, where everything that was hidden comes out.
-import ./desk { chart_heading, chart_key, chart_row }
 import ./exam { Outcome }
-import ./prose { listed, names, paragraph }
+import ./prose { banner, listed, names, paragraph }
 import ./pupil { Mistake }
 import ./roster { Child }
+import ./skill_chart { mark_cell }
 import ./skills { Flaw }
 
 table closing_remark(up_to_standard: Int) -> Str {
@@ -15,10 +15,10 @@ table closing_remark(up_to_standard: Int) -> Str {
 }
 
 fn chart(outcomes: [Outcome]) -> List<Text> {
-  var lines: List<Text> = ["{chart_heading()}  autumn  now  needs"]
+  var lines: List<Text> = ["{skill_chart.heading()}  autumn  now  needs"]
   for outcome in outcomes {
     lines.push(
-      chart_row(outcome.child, outcome.marks.map(mark => mark.symbol))
+      skill_chart.row(outcome.child, skill => mark_cell(outcome.marks[Int(skill)]))
         + "{outcome.mastered_in_autumn}".pad_start(8)
         + "{outcome.passes()}".pad_start(5)
         + "{outcome.child.standard()}".pad_start(7)
@@ -26,7 +26,7 @@ fn chart(outcomes: [Outcome]) -> List<Text> {
     )
   }
 
-  lines + [chart_key()]
+  lines + [skill_chart.key_to_marks()]
 }
 
 fn handed_down(outcomes: [Outcome]) -> List<Text> {
@@ -84,7 +84,7 @@ fn section(heading: Str, body: [Text]) -> List<Text> {
 pub fn report(outcomes: [Outcome]) -> List<Text> {
   up_to_standard = outcomes.count(outcome => outcome.meets_standard())
   gained = outcomes.sum(outcome => outcome.passes() - outcome.mastered_in_autumn)
-  section("== The spring examination ".pad_end(78, '='), chart(outcomes))
+  section(banner("The spring examination"), chart(outcomes))
     + section("Mistakes that tutors handed down:", handed_down(outcomes))
     + section("Mistakes still believed:", still_believed(outcomes))
     + section("And so, this summer:", outcomes.map(prospect))
