@@ -5,7 +5,7 @@ import ./log_entries
 import ./log_pages
 import ./logbook { Entry, Logbook }
 import ./messages
-import ./orders { Misread, Order, parse }
+import ./orders { Order, parse }
 import ./roster { Child }
 import ./save_file
 import ./saving
@@ -14,6 +14,7 @@ import ./school { School }
 import ./seating { Group, Seating }
 import ./skills { Flaw, Skill }
 import ./spring
+import ./vocabulary { Misread }
 
 pub type Game {
   pub readonly seed: Int,

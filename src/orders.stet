@@ -2,6 +2,7 @@
 import ./roster { Child }
 import ./seating { Group, Seating }
 import ./skills { Flaw, Skill }
+import ./vocabulary { Misread, Term, Vocabulary }
 
 pub table Verb | operands: Str | purpose: Str {
   teach        | "WHO SKILL"   | "give a lesson; the fewer, the faster"
@@ -43,51 +44,96 @@ pub type Order =
   | save_anyway
   | quit
 
-pub data Misread { message: Text }
-
-// Returns the position of the only name that begins with the word.
-fn look_up(word: Str, names: [Text], kind: Str, hint: Str) -> Int {
-  matches = names.filter(name => name.starts_with(word))
-  if matches.size > 1 {
-    fail Misread { message: "'{word}' could be {matches.join(" or ")}." }
-  }
-
-  names.find_where(name => name.starts_with(word))
-    else fail Misread { message: "There's no {kind} called '{word}'. Try '{hint}'." }
+const verb_names: Vocabulary<Verb> = Vocabulary {
+  kind: "order",
+  listed_by: "help",
+  terms: Verb.all.map(verb => Term { meaning: verb, name: verb.name }),
 }
 
-fn read_verb(word: Str) -> Verb {
-  Verb.all[look_up(word, Verb.all.map(verb => "{verb.name}"), "order", "help")]
+const skill_names: Vocabulary<Skill> = Vocabulary {
+  kind: "skill",
+  listed_by: "book",
+  terms: Skill.all.map(skill => Term {
+    meaning: skill,
+    name: skill.name,
+    longer_form: skill.title,
+  }),
 }
 
-fn read_skill(word: Str) -> Skill {
-  Skill.all[look_up(word, Skill.all.map(skill => "{skill.name}"), "skill", "book")]
+const flaw_names: Vocabulary<Flaw> = Vocabulary {
+  kind: "mistake",
+  listed_by: "book SKILL",
+  terms: Flaw.all.map(flaw => Term {
+    meaning: flaw,
+    name: flaw.word(),
+    longer_form: flaw.word().replace("-", " "),
+  }),
 }
 
-fn read_flaw(word: Str) -> Flaw {
-  Flaw.all[look_up(word, Flaw.all.map(flaw => flaw.word()), "mistake", "book SKILL")]
+const child_names: Vocabulary<Child> = Vocabulary {
+  kind: "child",
+  listed_by: "room",
+  terms: Child.all.map(child => Term { meaning: child, name: child.name }),
 }
 
-const child_names: List<Text> = Child.all.map(child => "{child.name}")
-const group_names: List<Text> = Group.all.map(group => "{group.name}")
+const group_names: Vocabulary<Group> = Vocabulary {
+  kind: "group",
+  listed_by: "room",
+  terms: Group.all.map(group => Term { meaning: group, name: group.name }),
+}
 
-fn read_child(word: Str) -> Child { Child.all[look_up(word, child_names, "child", "room")] }
-fn read_group(word: Str) -> Group { Group.all[look_up(word, group_names, "group", "room")] }
+type Who = child(Child) | group(Group)
+
+const who_names: Vocabulary<Who> = Vocabulary {
+  kind: "child or group",
+  listed_by: "room",
+  terms: Child.all.map(child => Term { meaning: Who.child(child), name: child.name })
+    + Group.all.map(group => Term { meaning: Who.group(group), name: group.name }),
+}
 
 // "none" needs two letters, since its initial is Nell's.
 fn read_tutor(word: Str) -> Child? {
-  if word.size > 1 and "none".starts_with(word) { none } else { read_child(word) }
+  if word.size > 1 and "none".starts_with(word) { none } else { child_names.look_up(word) }
 }
 
 // Any mix of children and groups. Each child comes out once, youngest first.
 fn read_who(words: [Str], seating: Seating) -> List<Child> {
-  names = child_names + group_names
-  var called = List<Text>()
-  for word in words {
-    called.push(names[look_up(word, names, "child or group", "room")])
-  }
+  called = words.map(word => who_names.look_up(word))
+  Child.all.filter(
+    child => called.has(:child(child)) or called.has(:group(seating.group_of(child)))
+  )
+}
 
-  Child.all.filter(child => called.has(child.name) or called.has(seating.group_of(child).name))
+// `words` are those that follow the verb.
+fn read_order(verb: Verb, words: [Str], seating: Seating) -> Order {
+  match (verb, words) {
+    (:teach, _) if skill_names.split_ending(words) is some((who, skill)) and not who.is_empty() =>
+      :teach(read_who(who, seating), skill_names.look_up(skill))
+    (:quiz, _) if skill_names.split_ending(words) is some((who, skill)) and not who.is_empty() =>
+      :quiz(read_who(who, seating), skill_names.look_up(skill))
+    (:correct, _) if flaw_names.split_ending(words) is some((who, flaw)) and not who.is_empty() =>
+      :correct(read_who(who, seating), flaw_names.look_up(flaw))
+    (:group, [group, _, ..]) => :group(group_names.look_up(group), read_who(words[1..], seating))
+    (:set, _) if skill_names.split_ending(words) is some(([group], skill)) =>
+      :set(group_names.look_up(group), skill_names.look_up(skill))
+    (:tutor, [group, tutor]) => :tutor(group_names.look_up(group), read_tutor(tutor))
+    (:room, []) => :room
+    (:slates, []) => :slates(Child.all)
+    (:slates, who) => :slates(read_who(who, seating))
+    (:register, []) => :register
+    (:log, []) => :log(none)
+    (:log, who) => :log(read_who(who, seating))
+    (:book, []) => :book(none)
+    (:book, _) if skill_names.split_ending(words) is some(([], skill)) =>
+      :book(skill_names.look_up(skill))
+    (:almanac, []) => :almanac
+    (:help, _) => :help
+    (:next, []) => :next
+    (:save, []) => :save
+    (:save, [word]) if "anyway".starts_with(word) => :save_anyway
+    (:quit, []) => :quit
+    else => fail Misread { message: "Write it like this: {verb.usage()}" }
+  }
 }
 
 // Words are parted by commas and by any blank character, such as a pasted no-break space.
@@ -100,57 +146,10 @@ fn with_plain_spaces(line: Str) -> Text {
   spaced
 }
 
-// Another way to type a name. It counts only in full, and at the end of an order.
-data LongerForm { phrase: Text, name: Text }
-
-const skill_forms: List<LongerForm> =
-  Skill.all.map(skill => LongerForm { phrase: skill.title, name: skill.name })
-
-const flaw_forms: List<LongerForm> =
-  Flaw.all.map(flaw => LongerForm { phrase: flaw.word().replace("-", " "), name: flaw.word() })
-
-fn shorten_ending(edit words: List<Str>, forms: [LongerForm]) {
-  from forms
-
-  for form in forms {
-    ending = form.phrase.words().list()
-    if words[1..].last_items(ending.size) == ending {
-      words.truncate(words.size - ending.size)
-      words.push(form.name)
-      return
-    }
-  }
-}
-
 // Returns none for a blank line.
 pub fn parse(line: Str, seating: Seating) -> Order? {
   tidied = with_plain_spaces(line.lower_ascii())
-  var words = tidied.words().list()
-  verb = read_verb(try words.first())
-  if verb is :teach | :quiz | :set | :book { shorten_ending(edit words, skill_forms) }
-  if verb is :correct { shorten_ending(edit words, flaw_forms) }
-  last = words.size - 1
-  match (verb, last) {
-    (:teach, 2..) => :teach(read_who(words[1..last], seating), read_skill(words[last]))
-    (:quiz, 2..) => :quiz(read_who(words[1..last], seating), read_skill(words[last]))
-    (:correct, 2..) => :correct(read_who(words[1..last], seating), read_flaw(words[last]))
-    (:group, 2..) => :group(read_group(words[1]), read_who(words[2..], seating))
-    (:set, 2) => :set(read_group(words[1]), read_skill(words[2]))
-    (:tutor, 2) => :tutor(read_group(words[1]), read_tutor(words[2]))
-    (:room, 0) => :room
-    (:slates, 0) => :slates(Child.all)
-    (:slates, _) => :slates(read_who(words[1..], seating))
-    (:register, 0) => :register
-    (:log, 0) => :log(none)
-    (:log, _) => :log(read_who(words[1..], seating))
-    (:book, 0) => :book(none)
-    (:book, 1) => :book(read_skill(words[1]))
-    (:almanac, 0) => :almanac
-    (:help, _) => :help
-    (:next, 0) => :next
-    (:save, 0) => :save
-    (:save, 1) if "anyway".starts_with(words[1]) => :save_anyway
-    (:quit, 0) => :quit
-    else => fail Misread { message: "Write it like this: {verb.usage()}" }
-  }
+  words = tidied.words().list()
+  verb = verb_names.look_up(try words.first())
+  read_order(verb, words[1..], seating)
 }

@@ -1,3 +1,6 @@
+const children: List<Text> = Child.all.map(child => "{child.name}")
+const groups: List<Text> = Group.all.map(group => "{group.name}")
+
 fn typed(line: Str) -> Order? { parse(line, Seating()) }
 
 fn complaint(line: Str) -> Text {
@@ -36,9 +39,9 @@ test "a no-break or zero-width space is a space like any other" {
 }
 
 test "every name can be typed" {
-  for flaw in Flaw.all { expect read_flaw(flaw.word()) == flaw }
-  for skill in Skill.all { expect read_skill(skill.name) == skill }
-  for verb in Verb.all { expect read_verb(verb.name) == verb }
+  for flaw in Flaw.all { expect flaw_names.look_up(flaw.word()) == flaw }
+  for skill in Skill.all { expect skill_names.look_up(skill.name) == skill }
+  for verb in Verb.all { expect verb_names.look_up(verb.name) == verb }
   for child in Child.all { expect read_who([child.name[..1]], Seating()) == [child] }
 }
 
@@ -48,12 +51,12 @@ fn full_orders() -> List<Text> {
     "room", "register", "log", "almanac", "help", "next", "save", "save anyway", "quit",
     "tutor wrens none",
   ]
-  for who in child_names + group_names {
+  for who in children + groups {
     lines += ["teach {who} add", "quiz {who} add", "correct {who} twins"]
     lines += ["group wrens {who}", "slates {who}", "log {who}"]
   }
 
-  for group in group_names {
+  for group in groups {
     lines += ["group {group} ada", "set {group} add", "tutor {group} otto"]
   }
 
@@ -64,7 +67,7 @@ fn full_orders() -> List<Text> {
   }
 
   lines
-    + child_names.map(child => "tutor wrens {child}")
+    + children.map(child => "tutor wrens {child}")
     + Flaw.all.map(flaw => "correct ada {flaw.word()}")
 }
 
@@ -134,7 +137,7 @@ test "no longer form begins with a word that could call a child or a group" {
   forms =
     Skill.all.map(skill => "{skill.title}") + Flaw.all.map(flaw => flaw.word().replace("-", " "))
   for form in forms {
-    expect not (child_names + group_names).any(name => name.starts_with(form.cut(' ').0))
+    expect not (children + groups).any(name => name.starts_with(form.cut(' ').0))
   }
 }
 
