@@ -90,7 +90,7 @@ fn Teacher.morning(edit self) {
 
 fn Teacher.choose_tutor(self, skill: Skill, pupils: [Child], seating: Seating) -> Child? {
   free = @school.present().filter(tutor => {
-    seating.tutored_by(tutor) is none and pupils.any(child => child.age < tutor.age)
+    not seating.is_tutor(tutor) and pupils.any(child => child.age < tutor.age)
   })
 
   match @style.tutors {
@@ -115,7 +115,7 @@ fn Teacher.afternoon(edit self) {
     }
   }
 
-  workers = @school.present().filter(child => seating.tutored_by(child) is none)
+  workers = @school.present().filter(child => not seating.is_tutor(child))
   @school.end_day(seating)
   for child in workers {
     if @school.slate(child) is some(slate) { @diagnose(child, slate) }

@@ -24,11 +24,11 @@ test "slates show the working, right or wrong" {
 }
 
 test "a sum in one line" {
-  child = sure_of(:no_zero)
-  expect in_one_line(attempt(child, :write_in_figures(305))) == "three hundred and five = 35"
-  expect in_one_line(attempt(child, :write_in_figures(742))) == "seven hundred and forty-two = 742"
-  expect in_one_line(attempt(child, :write_in_figures(190))) == "one hundred and ninety = 190"
-  expect in_one_line(attempt(child, :divide(416, 4))) == "416 / 4 = ?"
+  mind = sure_of(:no_zero)
+  expect in_one_line(attempt(mind, :write_in_figures(305))) == "three hundred and five = 35"
+  expect in_one_line(attempt(mind, :write_in_figures(742))) == "seven hundred and forty-two = 742"
+  expect in_one_line(attempt(mind, :write_in_figures(190))) == "one hundred and ninety = 190"
+  expect in_one_line(attempt(mind, :divide(416, 4))) == "416 / 4 = ?"
 }
 
 const half_and_two_thirds: Problem =
@@ -147,8 +147,8 @@ test "the chalk stays inside the frame" {
   var rng = random.new(4)
   for _ in 0..100 {
     problem = draw(flaw.skill, edit rng)
-    for child in [sure_of(flaw), master_of(flaw.skill)] {
-      expect draw_slates([("Ada", attempt(child, problem))]).all(line => line.size == 26)
+    for mind in [sure_of(flaw), master_of(flaw.skill)] {
+      expect draw_slates([("Ada", attempt(mind, problem))]).all(line => line.size == 26)
     }
   }
 }
@@ -176,18 +176,18 @@ fn every_problem(skill: Skill) -> Set<Problem> {
 
 test "no two mistakes leave the same wrong slate, for any sum that can be set" {
   set_time_limit(120s)
-  children = Flaw.all.map(flaw => with_flaws([flaw]))
+  minds = Flaw.all.map(flaw => with_flaws([flaw]))
   for problem in every_problem(each(Skill.all)) {
-    wrong = children.map(child => attempt(child, problem)).filter(slate => slate.is_wrong())
+    wrong = minds.map(mind => attempt(mind, problem)).filter(slate => slate.is_wrong())
     pictures = wrong.map(slate => draw_slates([("Ada", copy slate)]))
     expect Set.of(pictures).keys() == pictures
   }
 }
 
 test "a division's jottings stay apart, and end under the ones" {
-  child = with_flaws([each(Flaw.from_zero, Flaw.tail_off)])
+  mind = with_flaws([each(Flaw.from_zero, Flaw.tail_off)])
   for problem in every_problem(:divide) {
-    slate = attempt(child, problem)
+    slate = attempt(mind, problem)
     some(:divided(parts)) = slate.working?.jottings else panic("the child can divide")
     line = chalk_lines(slate)[3]
     expect line.size == 15 and line.words().map(word => "{word}") == parts.map(part => "{part}")
@@ -195,10 +195,10 @@ test "a division's jottings stay apart, and end under the ones" {
 }
 
 test "a fraction that's marked wrong is never the right amount in other figures" {
-  child =
+  mind =
     with_flaws([each(Skill.times.flaws()), each(Skill.times.flaws() + Skill.fractions.flaws())])
   for problem in every_problem(:fractions) {
-    slate = attempt(child, problem)
+    slate = attempt(mind, problem)
     some(:fraction(own)) = slate.working?.answer else panic("the child can add fractions")
     :fraction(key) = problem.true_answer() else panic("so can the teacher")
     expect slate.is_wrong() == (own.top * key.bottom != key.top * own.bottom)

@@ -4,8 +4,8 @@ import ./sample_minds { master_of, sure_of }
 import ./roster { Child }
 import ./slate { attempt }
 
-fn sum_by(child: Mind, tutor: Child? = none) -> Event {
-  :sum(Sum { slate: attempt(child, :add(8, 5)), tutor, has_doodle: false })
+fn sum_by(mind: Mind, tutor: Child? = none) -> Event {
+  :sum(Sum { slate: attempt(mind, :add(8, 5)), tutor, has_doodle: false })
 }
 
 table event_for(word: Str) -> Event {

@@ -79,7 +79,7 @@ fn Game.describe(self, group: Group) -> List<Text> {
 }
 
 fn Game.appoint(edit self, group: Group, tutor: Child) -> List<Text> {
-  former = @seating.tutored_by(tutor)
+  former = @seating.group_led_by(tutor)
   @seating.appoint(group, tutor)
   @describe(group) + desk.appointment_notes(tutor, former, group, @school)
 }

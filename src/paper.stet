@@ -17,11 +17,11 @@ pub table Mark | symbol: Str | meaning: Str {
 }
 
 // What a mark tells the teacher is so. Only a right method on firm foundations is nearly there.
-pub spec fn Mark.is_true_of(self, child: Mind, skill: Skill) -> Bool {
-  method = child.belief(skill).method
-  (self == :mastered) == child.has_mastered(skill)
+pub spec fn Mark.is_true_of(self, mind: Mind, skill: Skill) -> Bool {
+  method = mind.belief(skill).method
+  (self == :mastered) == mind.has_mastered(skill)
     and (self == :not_begun) == (method == :unknown)
-    and if self == :nearly { method == :sound and child.is_ready_for(skill) }
+    and if self == :nearly { method == :sound and mind.is_ready_for(skill) }
 }
 
 pub type Paper { pub readonly skill: Skill, problems: List<Problem> }
@@ -63,22 +63,22 @@ table problems_reached(firmness: Firmness) -> Size {
   else    => problems_per_paper
 }
 
-pub fn Paper.sit(self, child: Mind) -> Script {
-  claim result.mark.is_true_of(child, @skill)
+pub fn Paper.sit(self, mind: Mind) -> Script {
+  claim result.mark.is_true_of(mind, @skill)
   claim (result.mark == :mistaken) == result.slates.any(slate => slate.is_wrong())
-  claim every slate in result.slates { slate.is_work_of(child, @skill) }
+  claim every slate in result.slates { slate.is_work_of(mind, @skill) }
 
   // Without its foundations, no method gets further than shaky.
-  claim if not child.is_ready_for(@skill) { result.mark is :not_begun | :mistaken | :shaky }
+  claim if not mind.is_ready_for(@skill) { result.mark is :not_begun | :mistaken | :shaky }
 
-  belief = child.belief(@skill)
+  belief = mind.belief(@skill)
   slates =
-    @problems.first_items(problems_reached(belief.firmness)).map(problem => attempt(child, problem))
+    @problems.first_items(problems_reached(belief.firmness)).map(problem => attempt(mind, problem))
   mark: Mark = if belief.method == :unknown {
     :not_begun
   } else if slates.any(slate => slate.is_wrong()) {
     :mistaken
-  } else if child.has_mastered(@skill) {
+  } else if mind.has_mastered(@skill) {
     // Three right answers wouldn't show this, since two flaws can cancel each other out.
     :mastered
   } else if slates.size > 1 and belief.method == :sound {

@@ -154,17 +154,17 @@ pub fn Pupil.hear_correction(edit self, flaw: Flaw, class_size: Int) -> Bool {
 pub fn Pupil.work_with_tutor(
   edit self,
   tutor: Child,
-  beliefs: Mind,
+  tutor_mind: Mind,
   skill: Skill,
   class_size: Int,
 ) {
-  claim is_passed_on(old @mind, @mind, beliefs)
-  claim is_limited_by_tutor(skill, old @mind, @mind, beliefs)
-  claim is_drawn_toward(beliefs.belief(skill), skill, old @mind, @mind)
+  claim is_passed_on(old @mind, @mind, tutor_mind)
+  claim is_limited_by_tutor(skill, old @mind, @mind, tutor_mind)
+  claim is_drawn_toward(tutor_mind.belief(skill), skill, old @mind, @mind)
   claim is_blamed_on(:caught(tutor), old self, self)
 
   before = @mind
-  @mind.learn_from_tutor(beliefs, skill, @paced(tutoring_effort(class_size)))
+  @mind.learn_from_tutor(tutor_mind, skill, @paced(tutoring_effort(class_size)))
   @mistakes += new_mistakes(before, @mind, :caught(tutor))
 }
 

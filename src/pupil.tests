@@ -1,9 +1,9 @@
 import ./mind { Belief }
 import ./sample_minds { master_of, ready_for, sure_of }
 
-fn average(beliefs: Mind) -> Pupil {
-  mistakes = beliefs.flaws().map(flaw => Mistake { flaw, origin: :brought })
-  Pupil { mind: beliefs, mistakes, quickness: 100 }
+fn average(mind: Mind) -> Pupil {
+  mistakes = mind.flaws().map(flaw => Mistake { flaw, origin: :brought })
+  Pupil { mind, mistakes, quickness: 100 }
 }
 
 test "a face shows how a lesson is going" {
@@ -48,10 +48,10 @@ test "a child who is lost takes in half of a lesson" {
 }
 
 test "working alone drives a method in, right or wrong, and explaining it does so faster" {
-  var rng = random.new(1), beliefs = learner(60)
-  if each(false, true) { beliefs.misunderstand(:crowding) }
-  method = beliefs.belief(:carry).method
-  var pupil = average(beliefs)
+  var rng = random.new(1), mind = learner(60)
+  if each(false, true) { mind.misunderstand(:crowding) }
+  method = mind.belief(:carry).method
+  var pupil = average(mind)
   pupil.work_alone(:carry, edit rng)
   expect pupil.mind.belief(:carry) == Belief { method, firmness: 66 }
   pupil.explain(:carry)
@@ -59,10 +59,10 @@ test "working alone drives a method in, right or wrong, and explaining it does s
 }
 
 // How many of a thousand such children come out of one lesson with a misunderstanding.
-fn muddled_by_a_lesson(beliefs: Mind) -> Int {
+fn muddled_by_a_lesson(mind: Mind) -> Int {
   var rng = random.new(1), total = 0
   for _ in 0..1000 {
-    var pupil = average(beliefs)
+    var pupil = average(mind)
     _ = pupil.attend_lesson(:carry, 4, edit rng)
     total += pupil.mistakes.count(mistake => mistake.origin == :muddled)
   }
@@ -76,9 +76,9 @@ test "a gap in the foundations breeds misunderstandings" {
 }
 
 fn learner(firmness: Firmness) -> Mind {
-  var child = ready_for(:carry)
-  child.learn_from_teacher(:carry, firmness)
-  child
+  var mind = ready_for(:carry)
+  mind.learn_from_teacher(:carry, firmness)
+  mind
 }
 
 test "with the foundations in place, only a first lesson can breed a mistake" {
@@ -87,10 +87,10 @@ test "with the foundations in place, only a first lesson can breed a mistake" {
 }
 
 // How many of a thousand such children make up a mistake in one afternoon alone.
-fn invented_alone(beliefs: Mind) -> Int {
+fn invented_alone(mind: Mind) -> Int {
   var rng = random.new(1), total = 0
   for _ in 0..1000 {
-    var pupil = average(beliefs)
+    var pupil = average(mind)
     pupil.work_alone(:carry, edit rng)
     total += pupil.mistakes.count(mistake => mistake.origin == :invented)
   }

@@ -15,9 +15,9 @@ pub fn Record.new() -> Record { Record { marks: [none; 10] } }
 pub fn Record.mark(self, skill: Skill) -> Mark? { @marks[Int(skill)] }
 
 // It credits the child with no skill that they haven't mastered.
-pub spec fn Record.is_true_of(self, child: Mind) -> Bool {
+pub spec fn Record.is_true_of(self, mind: Mind) -> Bool {
   every skill in Skill.all {
-    if @mark(skill) == :mastered { child.has_mastered(skill) }
+    if @mark(skill) == :mastered { mind.has_mastered(skill) }
   }
 }
 
@@ -29,9 +29,9 @@ pub fn Record.enter(edit self, skill: Skill, mark: Mark) {
   }
 
   // If the mark was earned, so were those that it fills in.
-  claim every child: Mind {
-    if (old self).is_true_of(child) and (mark != :mastered or child.has_mastered(skill)) {
-      @is_true_of(child)
+  claim every mind: Mind {
+    if (old self).is_true_of(mind) and (mark != :mastered or mind.has_mastered(skill)) {
+      @is_true_of(mind)
     }
   }
 

@@ -50,9 +50,11 @@ pub fn Seating.members(self, group: Group) -> List<Child> {
   Child.all.filter(child => @group_of(child) == group)
 }
 
-pub fn Seating.tutored_by(self, tutor: Child) -> Group? {
+pub fn Seating.group_led_by(self, tutor: Child) -> Group? {
   Group.all.first_where(group => @tutor(group) == tutor)
 }
+
+pub fn Seating.is_tutor(self, child: Child) -> Bool { @group_led_by(child) is not none }
 
 pub fn Seating.seat(edit self, child: Child, group: Group) { @groups[Int(child)] = group }
 
@@ -64,13 +66,13 @@ pub fn Seating.dismiss_tutor(edit self, group: Group) { @tutors[Int(group)] = no
 
 // A child tutors one group at a time, and so gives up any other.
 pub fn Seating.appoint(edit self, group: Group, tutor: Child) {
-  if @tutored_by(tutor) is some(former) { @dismiss_tutor(former) }
+  if @group_led_by(tutor) is some(former) { @dismiss_tutor(former) }
   @tutors[Int(group)] = tutor
 }
 
 // A child heeds only an older one, and one tutor won't be taught by another.
 pub fn Seating.heeds(self, child: Child, tutor: Child) -> Bool {
-  child.age < tutor.age and @tutored_by(child) is none
+  child.age < tutor.age and not @is_tutor(child)
 }
 
 pub fn Seating.pupils_of(self, tutor: Child, present: [Child]) -> List<Child> {
@@ -92,7 +94,7 @@ pub fn Seating.activity(self, child: Child, present: [Child]) -> Activity {
   }
 
   if not present.has(child) { return :away }
-  if @tutored_by(child) is some(charge) and not @pupils_of(child, present).is_empty() {
+  if @group_led_by(child) is some(charge) and not @pupils_of(child, present).is_empty() {
     return :tutoring(@exercise(charge))
   }
 

@@ -25,44 +25,44 @@ pub fn Slate.is_right(self) -> Bool { @verdict() == :right }
 
 // The slate shows a problem in this skill, worked with this child's own flaws and no others, or
 // left unanswered if the child has no method.
-pub spec fn Slate.is_work_of(self, child: Mind, skill: Skill) -> Bool {
-  has_method = child.belief(skill).method != :unknown
+pub spec fn Slate.is_work_of(self, mind: Mind, skill: Skill) -> Bool {
+  has_method = mind.belief(skill).method != :unknown
   @problem.skill() == skill
     and if @working is some(written) {
-      has_method and written == work(@problem, child.flaws())
+      has_method and written == work(@problem, mind.flaws())
     } else {
       not has_method
     }
 }
 
-pub fn attempt(child: Mind, problem: Problem) -> Slate {
+pub fn attempt(mind: Mind, problem: Problem) -> Slate {
   claim result.problem == problem
-  claim (result.working is none) == (child.belief(problem.skill()).method == :unknown)
+  claim (result.working is none) == (mind.belief(problem.skill()).method == :unknown)
 
   // What's written is this child's own flaws, applied to the problem that's shown.
-  claim if result.working is some(written) { written == work(problem, child.flaws()) }
+  claim if result.working is some(written) { written == work(problem, mind.flaws()) }
 
   // Nobody is marked wrong who has misunderstood nothing.
   claim if result.is_wrong() {
-    any flaw: Flaw { child.holds(flaw) }
+    any flaw: Flaw { mind.holds(flaw) }
   }
 
   // Nor is a master of the skill, whatever they've misunderstood elsewhere.
-  claim if child.has_mastered(problem.skill()) { not result.is_wrong() }
+  claim if mind.has_mastered(problem.skill()) { not result.is_wrong() }
 
-  proof a_master_is_sound(child, problem.skill())
+  proof a_master_is_sound(mind, problem.skill())
 
-  if child.belief(problem.skill()).method == :unknown { return Slate { problem, working: none } }
-  Slate { problem, working: work(problem, child.flaws()) }
+  if mind.belief(problem.skill()).method == :unknown { return Slate { problem, working: none } }
+  Slate { problem, working: work(problem, mind.flaws()) }
 }
 
-proof fn a_master_is_sound(child: Mind, skill: Skill) {
-  claim if child.has_mastered(skill) { is_sound_in(skill, child.flaws()) }
+proof fn a_master_is_sound(mind: Mind, skill: Skill) {
+  claim if mind.has_mastered(skill) { is_sound_in(skill, mind.flaws()) }
   decreases Int(skill)
 
   prove every foundation in skill.foundations {
-    if child.has_mastered(foundation) { is_sound_in(foundation, child.flaws()) }
+    if mind.has_mastered(foundation) { is_sound_in(foundation, mind.flaws()) }
   } by {
-    a_master_is_sound(child, foundation)
+    a_master_is_sound(mind, foundation)
   }
 }
