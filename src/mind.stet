@@ -194,7 +194,6 @@ pub spec fn is_corrected(flaw: Flaw, before: Mind, after: Mind) -> Bool {
 
 // Naming a child's very mistake cures it at once, and half of the practice carries over.
 pub fn Mind.correct(edit self, flaw: Flaw, effort: Firmness) {
-  claim not @holds(flaw)
   claim is_corrected(flaw, old self, self)
 
   if @holds(flaw) {

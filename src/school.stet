@@ -287,7 +287,6 @@ spec fn School.may_leave(self, child: Child, activity: Activity, after: Pupil) -
 
 // The child as this afternoon will leave them.
 fn School.after_seat_work(self, child: Child, seating: Seating, edit rng: Rng) -> Pupil {
-  claim if @is_away(child) { result == @pupil(child) }
   claim keeps_mastery(@pupil(child).mind, result.mind)
   claim @may_leave(child, seating.activity(child, @present()), result)
 

@@ -295,7 +295,8 @@ fn add_fractions(a: ProperFraction, b: ProperFraction, flaws: [Flaw]) -> Working
 }
 
 pub fn work(problem: Problem, flaws: [Flaw]) -> Working {
-  // Without a misunderstanding, there's no wrong answer.
+  // Without a misunderstanding, there's no wrong answer. The next claim covers this, but only if
+  // `is_sound_in` is right. This one doesn't rest on it, and spares `attempt` a long proof.
   claim if flaws.is_empty() { result.answer == problem.true_answer() }
 
   // A misunderstanding spoils only its own skill, and those that are built on it.
