@@ -20,14 +20,14 @@
 ### Orders
 - Capitals don't matter, and words are parted by commas or any kind of space. As a tutor, `n` is Nell and `no` is none.
 - Those who are called to the bench but away are left out, and take no seat. Unused hours are lost.
-- The end of input ends the game, as `quit` does, with no examination. Leaving neither saves nor asks.
+- The end of input ends the game, as `quit` does, with no examination.
 
 ### Learning
 - Smaller classes learn faster, from the teacher or a tutor, and each child has a hidden pace. Those who are away, or who won't heed the tutor, don't count toward a class.
 - A lesson often breeds a mistake in a child who lacks the skill's foundations. A first lesson sometimes does so anyway, and so does working alone while unsure.
 - A lesson or a sound tutor wears a mistake down slowly. The lesson that wears one away can breed another, but never the same one.
 - A mistaken tutor soon undoes a half-learned method, and a tutor who doesn't know the skill wastes the pupils' afternoon.
-- A tutor has one group, and gives up their own exercise. Appointed tutors are never tutored, and work alone when they have no pupils.
+- A tutor has one group at a time, and works alone at their own table's exercise when they have no pupils.
 - Ben, Elsie, Hugh, Kit and Otto are quiet: their faces show nothing in a lesson, and they never doodle. The others doodle when they were already sure of the exercise, rightly or wrongly.
 
 ### Slates
@@ -40,7 +40,6 @@
 ### Marks
 - A quiz or the examination needn't expose a mistake, since some problems don't bring it out, and an unsure child finishes fewer of them. A child with a wrong method who gets their sums right is marked "shaky", however many they finish.
 - The register holds each child's last quiz, and mastery of a skill fills in its foundations.
-- A child is up to standard on passing as many papers as their age less three, in any skills.
 - The spring report traces a mistake that's still believed to where the child last picked it up.
 
 ### The log

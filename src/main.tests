@@ -42,6 +42,43 @@ test "a new year opens with a welcome" with scenarios {
   })
 }
 
+test "the README's first morning goes as shown" with scenarios {
+  with_program(() => {
+    orders = ["quiz milo borrow", "book borrow", "correct milo gives-up", "quiz milo borrow"]
+    expect sitting("--seed 7", orders).ends_with("""
+      [Day 1: 3 hours left]
+      You set three sums in borrowing, and watch the chalk.
+        Milo   makes mistakes (finished 3, 0 right)
+      +- Milo -----------------+ +- Milo -----------------+ +- Milo -----------------+
+      |                        | |                        | |                        |
+      |            8  4        | |            4  2        | |            3  0        |
+      |         -  2  6        | |         -  2  7        | |         -  1  6        |
+      |        --------        | |        --------        | |        --------        |
+      |            6  0        | |            2  0        | |            2  0        |
+      +- WRONG: it's 58 -------+ +- WRONG: it's 15 -------+ +- WRONG: it's 14 -------+
+
+      [Day 1: 2 hours left]
+      On borrowing, which rests on subtract and place:
+        upside-down  takes the smaller figure from the larger, top or bottom
+        free-ten     borrows a ten without taking it from the tens
+        gives-up     writes 0 when the top figure is too small
+      In the margin: "If none of these fits the slate, look underneath."
+
+      [Day 1: 2 hours left]
+      With a heap of beans, you show what happens to someone who writes 0 when the
+      top figure is too small.
+        "Oh!" The penny drops for Milo.
+
+      [Day 1: 1 hour left]
+      You set three sums in borrowing, and watch the chalk.
+        Milo   mastered (finished 3, 3 right)
+
+      [Day 1: no hours left. Arrange the afternoon, then 'next'.]
+
+      """)
+  })
+}
+
 test "each line is answered as it arrives" with scenarios {
   with_program(() => {
     program = start_command("--seed 1")
