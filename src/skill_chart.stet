@@ -15,7 +15,8 @@ pub fn row(child: Child, cell_for: fn(Skill) -> Cell) -> Text {
   var line = child.first_name.pad_end(6) + "{child.age} ".pad_start(3)
   for skill in Skill.all {
     cell = cell_for(skill)
-    line.add(cell.text.pad_start(3))
+    for _ in cell.text.size..3 { line.push(' ') }
+    line.add(cell.text)
     line.push_char(cell.flag)
   }
 
